@@ -1,0 +1,69 @@
+// What is on the pages, in the folders and in the dock, and the rules that it has to keep.
+
+// The caller's own name for an icon, such as an app's id or a sticker's file.
+pub type Icon = Text
+
+// A folder that a drag makes has an empty name.
+pub data Folder { name: Text = "", icons: List<Icon> }
+
+// What one slot holds.
+pub type Item = icon(Icon) | folder(Folder)
+
+// Items fill their page or the dock from its first slot, with no holes.
+pub data Arrangement { pages: List<List<Item>>, dock: List<Item> = [] }
+
+// The number of slots on a page, in the dock and in a folder.
+pub data Capacity { page: Size, dock: Size, folder: Size } where page >= 1
+
+// Why an arrangement was refused. Pages are numbered from 0.
+pub type ArrangementError =
+  | repeated_icon(Icon)
+  | page_too_full(Size)
+  | dock_too_full
+  | folder_too_full(Folder)
+  | folder_too_small(Folder)
+
+ArrangementError is Shown {
+  fn text(self) -> Text {
+    match self {
+      :repeated_icon(icon) => "the icon {icon} appears more than once"
+      :page_too_full(page) => "page {page} has more items than slots"
+      :dock_too_full => "the dock has more items than slots"
+      :folder_too_full(folder) => "the folder \"{folder.name}\" has more icons than slots"
+      :folder_too_small(folder) => "the folder \"{folder.name}\" has fewer than two icons"
+    }
+  }
+}
+
+pub fn Item.icons(self) -> List<Icon> {
+  match self {
+    :icon(icon) => [icon]
+    :folder(folder) => folder.icons
+  }
+}
+
+// Fails unless everything fits, every folder has at least two icons, and no icon is repeated.
+pub fn check(arrangement: Arrangement, capacity: Capacity) fails ArrangementError {
+  var seen = Set<Icon>()
+  for number, page in arrangement.pages {
+    if page.size > capacity.page { fail :page_too_full(number) }
+    check_items(page, capacity, edit seen)
+  }
+
+  if arrangement.dock.size > capacity.dock { fail :dock_too_full }
+  check_items(arrangement.dock, capacity, edit seen)
+}
+
+fn check_items(items: [Item], capacity: Capacity, edit seen: Set<Icon>) fails ArrangementError {
+  for item in items {
+    if item is :folder(folder) {
+      if folder.icons.size < 2 { fail :folder_too_small(folder) }
+      if folder.icons.size > capacity.folder { fail :folder_too_full(folder) }
+    }
+
+    for icon in item.icons() {
+      if seen.has(icon) { fail :repeated_icon(icon) }
+      seen.add(icon)
+    }
+  }
+}

@@ -1,0 +1,20 @@
+// A short way to write an arrangement in a test. In "a b+c | d / e", the first page has the icon a
+// and a folder of b and c, the second page has d, and the dock has e. "Work:b+c" names the folder.
+import ./arrangement { Arrangement, Folder, Item }
+
+pub fn arranged(text: Str) -> Arrangement {
+  (pages, dock) = text.cut('/')
+  Arrangement { pages: pages.split('|').map(page => items_of(page)), dock: items_of(dock else "") }
+}
+
+fn items_of(text: Str) -> List<Item> { text.words().map(word => item_of(word)) }
+
+fn item_of(word: Str) -> Item {
+  match word.cut(':') {
+    (name, some(icons)) => :folder(Folder { name, icons: icons_of(icons) })
+    _ if word.has('+') => :folder(Folder { icons: icons_of(word) })
+    else => :icon(word)
+  }
+}
+
+fn icons_of(text: Str) -> List<Text> { text.replace("+", " ").words().map(icon => "{icon}") }
