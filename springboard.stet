@@ -4,6 +4,10 @@ pub module
 
 import ./core/arrangement
 
+pub type Area = arrangement.Area
+
+pub type Slot = arrangement.Slot
+
 pub type Icon = arrangement.Icon
 pub type Folder = arrangement.Folder
 pub type Item = arrangement.Item

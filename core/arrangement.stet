@@ -12,10 +12,16 @@ pub type Item = icon(Icon) | folder(Folder)
 // Items fill their page or the dock from its first slot, with no holes.
 pub data Arrangement { pages: List<List<Item>>, dock: List<Item> = [] }
 
+// Pages are numbered from 0.
+pub type Area = page(Size) | dock
+
+// Slots are numbered from 0, along each row and then down.
+pub data Slot { area: Area, index: Size }
+
 // The number of slots on a page, in the dock and in a folder.
 pub data Capacity { page: Size, dock: Size, folder: Size } where page >= 1
 
-// Why an arrangement was refused. Pages are numbered from 0.
+// Why an arrangement was refused.
 pub type ArrangementError =
   | repeated_icon(Icon)
   | page_too_full(Size)
@@ -41,6 +47,16 @@ pub fn Item.icons(self) -> List<Icon> {
     :folder(folder) => folder.icons
   }
 }
+
+// A page past the last one is empty.
+pub fn Arrangement.items(self, area: Area) -> [Item] {
+  match area {
+    :page(number) => if number < @pages.size { @pages[number] } else { [] }
+    :dock => @dock
+  }
+}
+
+pub fn Arrangement.get(self, slot: Slot) -> read Item? { @items(slot.area).get(slot.index) }
 
 // Fails unless everything fits, every folder has at least two icons, and no icon is repeated.
 pub fn check(arrangement: Arrangement, capacity: Capacity) fails ArrangementError {
