@@ -18,6 +18,9 @@ pub type Area = page(Size) | dock
 // Slots are numbered from 0, along each row and then down.
 pub data Slot { area: Area, index: Size }
 
+// A slot, or a position in the folder that the slot holds.
+pub data Place { slot: Slot, in_folder: Size? = none }
+
 // The number of slots on a page, in the dock and in a folder.
 pub data Capacity { page: Size, dock: Size, folder: Size } where page >= 1
 
@@ -46,6 +49,15 @@ pub fn Item.icons(self) -> List<Icon> {
     :icon(icon) => [icon]
     :folder(folder) => folder.icons
   }
+}
+
+// What's left of a folder when one of its icons leaves. A last icon stands on its own.
+pub fn Folder.without(self, index: Size) -> Item {
+  require index < @icons.size
+
+  var rest = self
+  _ = rest.icons.remove(index)
+  if rest.icons is [last] { :icon(last) } else { :folder(rest) }
 }
 
 // A page past the last one is empty.

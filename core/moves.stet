@@ -1,24 +1,88 @@
 // Moving one item in an arrangement. Nothing here knows about pointers or time.
-import ./arrangement { Arrangement, Capacity, Item, Slot }
+import ./arrangement { Area, Arrangement, Capacity, Folder, Item, Place, Slot }
 
 // Returns the arrangement in which the item at `from` has moved to `to`, or none if there's no such
-// item or it can't go there.
-pub fn moved(before: Arrangement, from: Slot, to: Slot, capacity: Capacity) -> Arrangement? {
+// item or it can't go there. `to` is where it ends up, once the hole that it left has closed.
+// Moving an icon inside another icon makes a folder of the two.
+pub fn moved(before: Arrangement, from: Place, to: Place, capacity: Capacity) -> Arrangement? {
   var after = before
+  if from.slot == to.slot and from.in_folder is some(old_index) and to.in_folder is some(index) {
+    // Taking the icon out and putting it back would dissolve a folder of two, and lose its name.
+    return if reorder_folder(edit after, to.slot, old_index, index) { after } else { none }
+  }
+
   item = try take_out(edit after, from)
-  if put(edit after, item, to, capacity) { after } else { none }
+  fits = match to.in_folder {
+    some(index) => put_in_folder(edit after, item, to.slot, index, capacity)
+    none => put_in_slot(edit after, item, to.slot, capacity)
+  }
+
+  if fits { after } else { none }
 }
 
-fn take_out(edit arrangement: Arrangement, from: Slot) -> Item? {
-  if arrangement.get(from) is none { return none }
-  match from.area {
-    :page(number) => arrangement.pages[number].remove(from.index)
-    :dock => arrangement.dock.remove(from.index)
+// Folders hold only icons, and a full one takes no more.
+pub fn can_group(item: Item, target: Item, capacity: Capacity) -> Bool {
+  item is :icon(_) and target.icons().size < capacity.folder
+}
+
+fn items_to_edit(arrangement: Arrangement, area: Area) -> edit List<Item> {
+  match area {
+    :page(number) => arrangement.pages[number]
+    :dock => arrangement.dock
   }
 }
 
-// Returns false if the item can't go there. The page after the last one is added when it's needed.
-fn put(edit arrangement: Arrangement, take item: Item, to: Slot, capacity: Capacity) -> Bool {
+fn take_out(edit arrangement: Arrangement, from: Place) -> Item? {
+  if arrangement.get(from.slot) is none { return none }
+  edit items = items_to_edit(edit arrangement, from.slot.area)
+  index = from.in_folder else return items.remove(from.slot.index)
+  :folder(folder) = items[from.slot.index] else return none
+  icon = try folder.icons.get(index)
+  items[from.slot.index] = folder.without(index)
+  :icon(icon)
+}
+
+// This and the next two functions return false if the move isn't possible.
+fn reorder_folder(edit arrangement: Arrangement, slot: Slot, from: Size, to: Size) -> Bool {
+  if arrangement.get(slot) is none { return false }
+  if edit items_to_edit(edit arrangement, slot.area)[slot.index] is :folder(folder)
+      and max(from, to) < folder.icons.size {
+    icon = folder.icons.remove(from)
+    folder.icons.insert(to, icon)
+    return true
+  }
+
+  false
+}
+
+fn put_in_folder(
+  edit arrangement: Arrangement,
+  item: Item,
+  slot: Slot,
+  index: Size,
+  capacity: Capacity,
+) -> Bool {
+  if arrangement.get(slot) is none { return false }
+  :icon(icon) = item else return false
+  edit target = items_to_edit(edit arrangement, slot.area)[slot.index]
+  var folder = match target {
+    :icon(other) => Folder { icons: [other] }
+    :folder(existing) => existing
+  }
+
+  if index > folder.icons.size or not can_group(item, target, capacity) { return false }
+  folder.icons.insert(index, icon)
+  target = :folder(folder)
+  true
+}
+
+// The page after the last one is added when it's needed.
+fn put_in_slot(
+  edit arrangement: Arrangement,
+  take item: Item,
+  to: Slot,
+  capacity: Capacity,
+) -> Bool {
   if to.index > arrangement.items(to.area).size { return false }
   match to.area {
     :page(number) => {

@@ -1,6 +1,6 @@
 // A short way to write an arrangement in a test. In "a b+c | d / e", the first page has the icon a
 // and a folder of b and c, the second page has d, and the dock has e. "Work:b+c" names the folder.
-import ./arrangement { Arrangement, Folder, Item, Slot }
+import ./arrangement { Arrangement, Folder, Item, Place, Slot }
 
 pub fn arranged(text: Str) -> Arrangement {
   (pages, dock) = text.cut('/')
@@ -19,5 +19,10 @@ fn item_of(word: Str) -> Item {
 
 fn icons_of(text: Str) -> List<Text> { text.replace("+", " ").words().map(icon => "{icon}") }
 
-pub fn on_page(number: Size, index: Size) -> Slot { Slot { area: :page(number), index } }
-pub fn in_dock(index: Size) -> Slot { Slot { area: :dock, index } }
+pub fn on_page(number: Size, index: Size, in_folder: Size? = none) -> Place {
+  Place { slot: Slot { area: :page(number), index }, in_folder }
+}
+
+pub fn in_dock(index: Size, in_folder: Size? = none) -> Place {
+  Place { slot: Slot { area: :dock, index }, in_folder }
+}
