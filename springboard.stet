@@ -4,6 +4,8 @@ pub module
 
 import ./core/arrangement
 
+pub type Capacity = arrangement.Capacity
+
 pub type Area = arrangement.Area
 
 pub type Slot = arrangement.Slot

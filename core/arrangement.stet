@@ -45,6 +45,8 @@ ArrangementError is Shown {
 }
 
 pub fn Item.icons(self) -> List<Icon> {
+  claim every icon: Icon { result.count_of(icon) == @copies(icon) }
+
   match self {
     :icon(icon) => [icon]
     :folder(folder) => folder.icons
@@ -54,6 +56,8 @@ pub fn Item.icons(self) -> List<Icon> {
 // What's left of a folder when one of its icons leaves. A last icon stands on its own.
 pub fn Folder.without(self, index: Size) -> Item {
   require index < @icons.size
+  claim (result is :icon(_)) == (@icons.size == 2)
+  claim every icon: Icon { result.copies(icon) == @icons.without(index).count_of(icon) }
 
   var rest = self
   _ = rest.icons.remove(index)
@@ -72,8 +76,15 @@ pub fn Arrangement.get(self, slot: Slot) -> read Item? { @items(slot.area).get(s
 
 // Fails unless everything fits, every folder has at least two icons, and no icon is repeated.
 pub fn check(arrangement: Arrangement, capacity: Capacity) fails ArrangementError {
+  claim succeeds
+    == (arrangement.fits(capacity) and every icon: Icon { arrangement.copies(icon) <= 1 })
+
   var seen = Set<Icon>()
   for number, page in arrangement.pages {
+    invariant every icon: Icon {
+      tally(seen, icon) == copies_on_pages(arrangement.pages[..number], icon)
+    }
+
     if page.size > capacity.page { fail :page_too_full(number) }
     check_items(page, capacity, edit seen)
   }
@@ -83,15 +94,96 @@ pub fn check(arrangement: Arrangement, capacity: Capacity) fails ArrangementErro
 }
 
 fn check_items(items: [Item], capacity: Capacity, edit seen: Set<Icon>) fails ArrangementError {
-  for item in items {
+  claim if succeeds {
+    every item in items { item.fits(capacity) }
+  }
+
+  claim if succeeds {
+    every icon: Icon {
+      tally(seen, icon) == tally(old seen, icon) + copies_in(items, icon)
+    }
+  }
+
+  claim if fails {
+    (any item in items { not item.fits(capacity) })
+      or any icon: Icon { tally(old seen, icon) + copies_in(items, icon) > 1 }
+  }
+
+  for done, item in items {
+    invariant every icon: Icon {
+      tally(seen, icon) == tally(old seen, icon) + copies_in(items[..done], icon)
+    }
+
     if item is :folder(folder) {
       if folder.icons.size < 2 { fail :folder_too_small(folder) }
       if folder.icons.size > capacity.folder { fail :folder_too_full(folder) }
     }
 
-    for icon in item.icons() {
-      if seen.has(icon) { fail :repeated_icon(icon) }
-      seen.add(icon)
+    add_unseen(item.icons(), edit seen)
+  }
+}
+
+fn add_unseen(icons: [Icon], edit seen: Set<Icon>) fails ArrangementError {
+  claim if succeeds {
+    every icon: Icon {
+      tally(seen, icon) == tally(old seen, icon) + icons.count_of(icon)
     }
+  }
+
+  claim if fails {
+    any icon: Icon { tally(old seen, icon) + icons.count_of(icon) > 1 }
+  }
+
+  for done, next in icons {
+    invariant every icon: Icon {
+      tally(seen, icon) == tally(old seen, icon) + icons[..done].count_of(icon)
+    }
+
+    if seen.has(next) { fail :repeated_icon(next) }
+    seen.add(next)
+  }
+}
+
+spec fn tally(seen: Set<Icon>, icon: Icon) -> Int {
+  if seen.has(icon) { 1 } else { 0 }
+}
+
+// The claims are written in these terms, which are never compiled.
+
+// How many times an icon appears, on its own or in a folder.
+pub spec fn Arrangement.copies(self, icon: Icon) -> Int {
+  copies_on_pages(@pages, icon) + copies_in(@dock, icon)
+}
+
+pub spec fn copies_on_pages(pages: [List<Item>], icon: Icon) -> Int {
+  pages.sum(page => copies_in(page, icon))
+}
+
+pub spec fn copies_in(items: [Item], icon: Icon) -> Int { items.sum(item => item.copies(icon)) }
+
+pub spec fn Item.copies(self, icon: Icon) -> Int {
+  match self {
+    :icon(own) => if own == icon { 1 } else { 0 }
+    :folder(folder) => folder.icons.count_of(icon)
+  }
+}
+
+// No page, folder or dock is over its capacity, and every folder has at least two icons.
+pub spec fn Arrangement.fits(self, capacity: Capacity) -> Bool {
+  pages_fit(@pages, capacity) and items_fit(@dock, capacity.dock, capacity)
+}
+
+pub spec fn pages_fit(pages: [List<Item>], capacity: Capacity) -> Bool {
+  every page in pages { items_fit(page, capacity.page, capacity) }
+}
+
+pub spec fn items_fit(items: [Item], slots: Int, capacity: Capacity) -> Bool {
+  items.size <= slots and every item in items { item.fits(capacity) }
+}
+
+pub spec fn Item.fits(self, capacity: Capacity) -> Bool {
+  match self {
+    :icon(_) => true
+    :folder(folder) => 2 <= folder.icons.size <= capacity.folder
   }
 }

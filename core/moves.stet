@@ -1,10 +1,18 @@
 // Moving one item in an arrangement. Nothing here knows about pointers or time.
-import ./arrangement { Area, Arrangement, Capacity, Folder, Item, Place, Slot }
+import ./arrangement {
+  Area, Arrangement, Capacity, Folder, Icon, Item, Place, Slot, copies_on_pages, pages_fit,
+}
 
 // Returns the arrangement in which the item at `from` has moved to `to`, or none if there's no such
 // item or it can't go there. `to` is where it ends up, once the hole that it left has closed.
 // Moving an icon inside another icon makes a folder of the two.
 pub fn moved(before: Arrangement, from: Place, to: Place, capacity: Capacity) -> Arrangement? {
+  claim if result is some(after) {
+    every icon: Icon { after.copies(icon) == before.copies(icon) }
+  }
+
+  claim if result is some(after) and before.fits(capacity) { after.fits(capacity) }
+
   var after = before
   if from.slot == to.slot and from.in_folder is some(old_index) and to.in_folder is some(index) {
     // Taking the icon out and putting it back would dissolve a folder of two, and lose its name.
@@ -33,6 +41,18 @@ fn items_to_edit(arrangement: Arrangement, area: Area) -> edit List<Item> {
 }
 
 fn take_out(edit arrangement: Arrangement, from: Place) -> Item? {
+  claim if result is some(item) {
+    every icon: Icon {
+      arrangement.copies(icon) + item.copies(icon) == (old arrangement).copies(icon)
+    }
+  }
+
+  claim every capacity: Capacity {
+    if result is some(item) and (old arrangement).fits(capacity) {
+      arrangement.fits(capacity) and item.fits(capacity)
+    }
+  }
+
   if arrangement.get(from.slot) is none { return none }
   edit items = items_to_edit(edit arrangement, from.slot.area)
   index = from.in_folder else return items.remove(from.slot.index)
@@ -44,6 +64,11 @@ fn take_out(edit arrangement: Arrangement, from: Place) -> Item? {
 
 // This and the next two functions return false if the move isn't possible.
 fn reorder_folder(edit arrangement: Arrangement, slot: Slot, from: Size, to: Size) -> Bool {
+  claim every icon: Icon { arrangement.copies(icon) == (old arrangement).copies(icon) }
+  claim every capacity: Capacity {
+    if (old arrangement).fits(capacity) { arrangement.fits(capacity) }
+  }
+
   if arrangement.get(slot) is none { return false }
   if edit items_to_edit(edit arrangement, slot.area)[slot.index] is :folder(folder)
       and max(from, to) < folder.icons.size {
@@ -62,6 +87,14 @@ fn put_in_folder(
   index: Size,
   capacity: Capacity,
 ) -> Bool {
+  claim if result {
+    every icon: Icon {
+      arrangement.copies(icon) == (old arrangement).copies(icon) + item.copies(icon)
+    }
+  }
+
+  claim if (old arrangement).fits(capacity) { arrangement.fits(capacity) }
+
   if arrangement.get(slot) is none { return false }
   :icon(icon) = item else return false
   edit target = items_to_edit(edit arrangement, slot.area)[slot.index]
@@ -83,6 +116,16 @@ fn put_in_slot(
   to: Slot,
   capacity: Capacity,
 ) -> Bool {
+  claim if result {
+    every icon: Icon {
+      arrangement.copies(icon) == (old arrangement).copies(icon) + (old item).copies(icon)
+    }
+  }
+
+  claim if (old arrangement).fits(capacity) and (old item).fits(capacity) {
+    arrangement.fits(capacity)
+  }
+
   if to.index > arrangement.items(to.area).size { return false }
   match to.area {
     :page(number) => {
@@ -106,8 +149,25 @@ fn insert_and_spill(
   index: Size,
   capacity: Capacity,
 ) {
+  claim every icon: Icon {
+    copies_on_pages(pages, icon) == copies_on_pages(old pages, icon) + (old item).copies(icon)
+  }
+
+  claim if pages_fit(old pages, capacity) and (old item).fits(capacity) {
+    pages_fit(pages, capacity)
+  }
+
   var carried = item
   for number in first_page..pages.size {
+    invariant every icon: Icon {
+      copies_on_pages(pages, icon) + carried.copies(icon)
+        == copies_on_pages(old pages, icon) + (old item).copies(icon)
+    }
+
+    invariant if pages_fit(old pages, capacity) and (old item).fits(capacity) {
+      pages_fit(pages, capacity) and carried.fits(capacity)
+    }
+
     edit page = pages[number]
     page.insert(if number == first_page { index } else { 0 }, carried)
     if page.size <= capacity.page { return }
