@@ -1,0 +1,125 @@
+// Where the slots are on the screen, and what lies under a point. Lengths are in the caller's
+// units, x runs to the right and y runs down.
+import ./arrangement { Area, Capacity, Slot }
+
+// Within this range, the square of any distance fits in an Int.
+const max_coordinate = 1_000_000_000
+
+pub type Coordinate = Int where -max_coordinate <= it <= max_coordinate
+pub type Extent = Int where 1 <= it <= max_coordinate
+pub type Percent = Int where 1 <= it <= 100
+
+// A number of rows or columns. The limit keeps their product within a Size.
+pub type LineCount = Int where 1 <= it <= 1 << 28
+
+pub data Point { x: Coordinate, y: Coordinate }
+pub data Rect { left: Int, top: Int, width: Int, height: Int }
+
+// Slots of one size that touch each other, so a slot includes the padding around its icon.
+pub data Grid {
+  left: Coordinate = 0,
+  top: Coordinate = 0,
+  columns: LineCount,
+  rows: LineCount = 1,
+  slot_width: Extent,
+  slot_height: Extent,
+} where left + columns * slot_width <= max_coordinate and top + rows * slot_height <= max_coordinate
+
+// Each grid's number of slots is the capacity of what it shows.
+pub data Layout {
+  page: Grid,
+  dock: Grid? = none,
+  // Where an open folder shows its icons, in front of the page.
+  folder: Grid,
+  // The edges that turn pages are all that's left or right of the page, and this much of it.
+  edge_width: Size = 16,
+  // How much of a slot's width and height counts as its center.
+  center_percent: Percent = 60,
+}
+
+pub type Side = left | right
+
+// What a dragged item is over. A slot's rim is the part around its center.
+pub type Zone = center(Slot) | rim(Slot) | edge(Side) | outside
+
+pub fn Point.new(x: Coordinate, y: Coordinate) -> Point { Point { x, y } }
+
+pub fn squared_distance(a: Point, b: Point) -> Int {
+  claim result >= 0
+
+  (a.x - b.x) * (a.x - b.x) + (a.y - b.y) * (a.y - b.y)
+}
+
+pub fn Grid.slot_count(self) -> Int { @columns * @rows }
+
+pub fn Grid.slot_rect(self, index: Size) -> Rect {
+  require index < @slot_count()
+
+  Rect {
+    left: @left + index % @columns * @slot_width,
+    top: @top + index / @columns * @slot_height,
+    width: @slot_width,
+    height: @slot_height,
+  }
+}
+
+pub fn Grid.slot_center(self, index: Size) -> Point {
+  require index < @slot_count()
+
+  rect = @slot_rect(index)
+  Point(rect.left + rect.width / 2, rect.top + rect.height / 2)
+}
+
+pub fn Grid.index_at(self, point: Point) -> Size? {
+  if point.x < @left or point.y < @top { return none }
+  column = (point.x - @left) / @slot_width
+  row = (point.y - @top) / @slot_height
+  if column < @columns and row < @rows { row * @columns + column } else { none }
+}
+
+pub fn Layout.capacity(self) -> Capacity {
+  Capacity {
+    page: @page.slot_count(),
+    dock: if @dock is some(dock) { dock.slot_count() } else { 0 },
+    folder: @folder.slot_count(),
+  }
+}
+
+pub fn grid_of(layout: Layout, area: Area) -> Grid {
+  match area {
+    :page(_) => layout.page
+    :dock => layout.dock else panic("only a layout with a dock has slots there")
+  }
+}
+
+// The slot under a point while the given page is showing. The dock is in front of the page.
+pub fn slot_at(layout: Layout, point: Point, page: Size) -> Slot? {
+  if layout.dock?.index_at(point) is some(index) { return Slot { area: :dock, index } }
+  Slot { area: :page(page), index: try layout.page.index_at(point) }
+}
+
+// An edge never covers the dock or a slot's center, so every icon can be paused over.
+pub fn zone_at(layout: Layout, point: Point, page: Size) -> Zone {
+  match (slot_at(layout, point, page), edge_at(layout, point)) {
+    (some(slot), _) if is_central(layout, slot, point) => :center(slot)
+    (some(slot), _) if slot.area is :dock => :rim(slot)
+    (_, some(side)) => :edge(side)
+    (some(slot), none) => :rim(slot)
+    (none, none) => :outside
+  }
+}
+
+fn is_central(layout: Layout, slot: Slot, point: Point) -> Bool {
+  grid = grid_of(layout, slot.area)
+  center = grid.slot_center(slot.index)
+  (point.x - center.x).abs() * 200 <= grid.slot_width * layout.center_percent
+    and (point.y - center.y).abs() * 200 <= grid.slot_height * layout.center_percent
+}
+
+fn edge_at(layout: Layout, point: Point) -> Side? {
+  page = layout.page
+  if not (page.top <= point.y < page.top + page.rows * page.slot_height) { return none }
+  if point.x < page.left + layout.edge_width { return :left }
+  right = page.left + page.columns * page.slot_width
+  if point.x >= right - layout.edge_width { :right } else { none }
+}
