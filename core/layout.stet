@@ -42,6 +42,13 @@ pub type Side = left | right
 // What a dragged item is over. A slot's rim is the part around its center.
 pub type Zone = center(Slot) | rim(Slot) | edge(Side) | outside
 
+pub fn Zone.slot(self) -> Slot? {
+  match self {
+    :center(slot) | :rim(slot) => slot
+    :edge(_) | :outside => none
+  }
+}
+
 pub fn Point.new(x: Coordinate, y: Coordinate) -> Point { Point { x, y } }
 
 pub fn squared_distance(a: Point, b: Point) -> Int {

@@ -1,0 +1,86 @@
+// Tells a pause from a movement. It knows where the slots are, but not what they hold.
+import ./arrangement { Slot }
+import ./layout { Layout, Point, Zone, grid_of, squared_distance }
+import ./trail { Trail }
+
+pub type Delay = Duration where it > 0s
+
+pub data Timing {
+  // A pointer that's no faster than this, in units a second, is pausing.
+  pause_speed: Size = 50,
+  // A pause this long over an icon's center offers a folder.
+  group_delay: Delay = 500ms,
+  // A pause this long on an icon's rim pushes it aside.
+  push_delay: Delay = 200ms,
+  // A page turns each time that the pointer has been at an edge for this long.
+  turn_delay: Delay = 600ms,
+}
+
+pub type Gesture {
+  pub readonly timing: Timing,
+  pub readonly trail: Trail,
+  pub readonly zone: Zone = :outside,
+  pub readonly now: Duration,
+  // When the wait for this zone's delay began.
+  pub readonly since: Duration,
+  // On a rim, the square of the closest that the pointer has come to the slot's center.
+  closest: Int? = none,
+}
+
+pub fn Gesture.new(point: Point, time: Duration, timing: Timing) -> Gesture {
+  Gesture { timing, trail: Trail(point), now: time, since: time }
+}
+
+// An earlier time counts as the latest one seen, because a platform's frames and its input events
+// often arrive a little out of order.
+pub fn Gesture.wait_until(edit self, time: Duration) { @now = max(@now, time) }
+
+// Moves the pointer to a point in the given zone, and returns the slot that it swept past, if any.
+pub fn Gesture.move_to(edit self, point: Point, zone: Zone, layout: Layout) -> Slot? {
+  previous = @zone
+  @trail.move_to(point, @now)
+  is_fast = @trail.speed() > @timing.pause_speed
+  if zone != previous {
+    @zone = zone
+    @since = @now
+    @closest = none
+  }
+
+  match zone {
+    // Once a folder is on offer, the wobble of a lifting finger mustn't withdraw it.
+    :center(_) => if is_fast and @paused_center() is none { @since = @now }
+    :rim(slot) => {
+      // An icon mustn't run from a pointer that's still creeping toward its center.
+      center = grid_of(layout, slot.area).slot_center(slot.index)
+      distance = squared_distance(point, center)
+      is_closer = if @closest is some(closest) { distance < closest } else { true }
+      if is_closer { @closest = distance }
+      if is_fast or is_closer { @since = @now }
+      if is_fast and @trail.is_heading_away_from(center) { return slot }
+    }
+    :edge(_) | :outside => {}
+  }
+
+  if is_fast and previous.slot() != zone.slot() { previous.slot() } else { none }
+}
+
+// The slot over whose center the pointer has paused for long enough to make a folder.
+pub fn Gesture.paused_center(self) -> Slot? {
+  if @zone is :center(slot) and @now - @since >= @timing.group_delay { slot } else { none }
+}
+
+// The slot on whose rim the pointer has paused for long enough to push its icon.
+pub fn Gesture.paused_rim(self) -> Slot? {
+  if @zone is :rim(slot) and @now - @since >= @timing.push_delay { slot } else { none }
+}
+
+// Returns how many page turns have come due since the last call. Turns to the left are negative.
+pub fn Gesture.take_turns(edit self) -> Int {
+  :edge(side) = @zone else return 0
+  turns = (@now - @since) / @timing.turn_delay
+  @since += @timing.turn_delay * turns
+  match side {
+    :left => -turns
+    :right => turns
+  }
+}
