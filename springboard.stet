@@ -4,6 +4,8 @@ pub module
 
 import ./core/arrangement
 
+pub type Place = arrangement.Place
+
 pub type Capacity = arrangement.Capacity
 
 pub type Area = arrangement.Area

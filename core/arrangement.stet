@@ -53,6 +53,14 @@ pub fn Item.icons(self) -> List<Icon> {
   }
 }
 
+// The folder that another icon would join. For an icon, that's a new one.
+pub fn as_folder(item: Item) -> Folder {
+  match item {
+    :icon(icon) => Folder { icons: [icon] }
+    :folder(folder) => folder
+  }
+}
+
 // What's left of a folder when one of its icons leaves. A last icon stands on its own.
 pub fn Folder.without(self, index: Size) -> Item {
   require index < @icons.size
@@ -73,6 +81,13 @@ pub fn Arrangement.items(self, area: Area) -> [Item] {
 }
 
 pub fn Arrangement.get(self, slot: Slot) -> read Item? { @items(slot.area).get(slot.index) }
+
+pub fn Arrangement.item_at(self, place: Place) -> Item? {
+  item = try @get(place.slot)
+  index = place.in_folder else return item
+  :folder(folder) = item else return none
+  :icon(try folder.icons.get(index))
+}
 
 // Fails unless everything fits, every folder has at least two icons, and no icon is repeated.
 pub fn check(arrangement: Arrangement, capacity: Capacity) fails ArrangementError {

@@ -1,6 +1,7 @@
 // Moving one item in an arrangement. Nothing here knows about pointers or time.
 import ./arrangement {
-  Area, Arrangement, Capacity, Folder, Icon, Item, Place, Slot, copies_on_pages, pages_fit,
+  Area, Arrangement, Capacity, Folder, Icon, Item, Place, Slot, as_folder, copies_on_pages,
+  pages_fit,
 }
 
 // Returns the arrangement in which the item at `from` has moved to `to`, or none if there's no such
@@ -98,11 +99,7 @@ fn put_in_folder(
   if arrangement.get(slot) is none { return false }
   :icon(icon) = item else return false
   edit target = items_to_edit(edit arrangement, slot.area)[slot.index]
-  var folder = match target {
-    :icon(other) => Folder { icons: [other] }
-    :folder(existing) => existing
-  }
-
+  var folder = as_folder(target)
   if index > folder.icons.size or not can_group(item, target, capacity) { return false }
   folder.icons.insert(index, icon)
   target = :folder(folder)

@@ -1,0 +1,74 @@
+// The arrangement as it looks during a drag, with a gap for the item that's held.
+//
+// Each look is one move away from the arrangement that the drag started with, and is never made
+// from the look before it. That's why spilled icons come back when the gap moves on.
+import ./arrangement { Area, Arrangement, Capacity, Folder, Item, Place, Slot, as_folder }
+import ./moves { can_group, moved }
+
+pub type Preview {
+  pub readonly start: Arrangement,
+  pub readonly capacity: Capacity,
+  pub readonly held: Item,
+  pub readonly origin: Place,
+  pub readonly gap: Place,
+  // This has the held item in the gap.
+  pub readonly shown: Arrangement,
+}
+
+// A folder that the held icon could be dropped into, as it would be afterward.
+pub data Offer { place: Place, folder: Folder }
+
+// Returns none if there's nothing at the origin.
+pub fn lift(start: Arrangement, origin: Place, capacity: Capacity) -> Preview? {
+  Preview { start, capacity, held: try start.item_at(origin), origin, gap: origin, shown: start }
+}
+
+// The gap stays where it is if there's no room there, as in a full dock.
+pub fn Preview.move_gap(edit self, place: Place) {
+  if place == @gap { return }
+  @shown = if place == @origin {
+    @start
+  } else {
+    moved(@start, @origin, place, @capacity) else return
+  }
+
+  @gap = place
+}
+
+// Opens the gap at a slot, or just after the area's last item if the slot is beyond that.
+pub fn Preview.push_aside(edit self, slot: Slot) {
+  others = @start.items(slot.area).size - if is_slot_of(@origin, slot.area) { 1 } else { 0 }
+  @move_gap(Place { slot: Slot { ..slot, index: min(slot.index, others) } })
+}
+
+// Sends the gap back to the origin, unless it's in the area that the pointer is now over.
+pub fn Preview.enter(edit self, area: Area?) {
+  if area != @gap.slot.area { @move_gap(@origin) }
+}
+
+pub fn Preview.has_gap_in(self, area: Area) -> Bool { is_slot_of(@gap, area) }
+
+// What a drop onto the item that's shown in a slot would make. The slot has to be in the area that
+// was last entered, since a spill shifts the items on later pages.
+pub fn Preview.offer_at(self, slot: Slot) -> Offer? {
+  if @gap == Place { slot } { return none }
+  target = try @shown.get(slot)
+  is_after_gap = @has_gap_in(slot.area) and slot.index > @gap.slot.index
+  settled = if is_after_gap { Slot { ..slot, index: slot.index - 1 } } else { slot }
+
+  // An icon that goes back to its own folder gets its old position, even if that folder was full.
+  if @origin.in_folder is not none and settled == @origin.slot {
+    return Offer { place: @origin, folder: as_folder(@start.items(settled.area)[settled.index]) }
+  }
+
+  if not can_group(@held, target, @capacity) { return none }
+  folder = as_folder(target)
+  Offer {
+    place: Place { slot: settled, in_folder: folder.icons.size },
+    folder: Folder { ..folder, icons: folder.icons + @held.icons() },
+  }
+}
+
+fn is_slot_of(place: Place, area: Area) -> Bool {
+  place.in_folder is none and place.slot.area == area
+}
