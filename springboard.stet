@@ -1,19 +1,92 @@
 // Rearranges icons across fixed-size pages, folders and a dock.
+//
+// Make a Board from a layout and an arrangement, and pass it the pointer's events. It reads no
+// clock, so each event has a time, counted from any start that you like.
 
 pub module
 
-import ./core/arrangement
+import ./core/arrangement as arrangements
+import ./core/drag as drags { Drag, View }
+import ./core/gesture
+import ./core/layout as layouts
 
-pub type Place = arrangement.Place
+pub type Delay = gesture.Delay
 
-pub type Capacity = arrangement.Capacity
+pub type Percent = layouts.Percent
 
-pub type Area = arrangement.Area
+pub type Extent = layouts.Extent
 
-pub type Slot = arrangement.Slot
+pub type LineCount = layouts.LineCount
 
-pub type Icon = arrangement.Icon
-pub type Folder = arrangement.Folder
-pub type Item = arrangement.Item
-pub type Arrangement = arrangement.Arrangement
-pub type ArrangementError = arrangement.ArrangementError
+pub type Coordinate = layouts.Coordinate
+
+// What is arranged.
+pub type Icon = arrangements.Icon
+pub type Folder = arrangements.Folder
+pub type Item = arrangements.Item
+pub type Arrangement = arrangements.Arrangement
+pub type ArrangementError = arrangements.ArrangementError
+pub type Capacity = arrangements.Capacity
+pub type Area = arrangements.Area
+pub type Slot = arrangements.Slot
+pub type Place = arrangements.Place
+
+// Where it goes on the screen, and how a drag feels.
+pub type Point = layouts.Point
+pub type Rect = layouts.Rect
+pub type Grid = layouts.Grid
+pub type Layout = layouts.Layout
+pub type Timing = gesture.Timing
+
+// What a board returns.
+pub type Drop = drags.Drop
+pub type Outcome = drags.Outcome
+
+pub type Board {
+  pub readonly layout: Layout,
+  timing: Timing,
+  // As of the last drop. A drag in progress doesn't change it, so it's always safe to save.
+  pub readonly arrangement: Arrangement,
+  view: View = View {},
+  drag: Drag? = none,
+}
+
+// Starts on the first page. An arrangement with no pages gets an empty one.
+pub fn Board.new(layout: Layout, take arrangement: Arrangement, timing: Timing = Timing {}) -> Board
+    fails ArrangementError {
+  arrangements.check(arrangement, layout.capacity())
+  if arrangement.pages.is_empty() { arrangement.pages.push([]) }
+  Board { layout, timing, arrangement }
+}
+
+pub fn Board.is_dragging(self) -> Bool { @drag is not none }
+
+// Picks up the item under the point. Returns false if there's none, or if one is already held.
+pub fn Board.grab(edit self, point: Point, time: Duration) -> Bool {
+  if @is_dragging() { return false }
+  @drag = drags.begin(@arrangement, @view, @layout, @timing, point, time)
+  @is_dragging()
+}
+
+// Moves the held item, if there is one.
+pub fn Board.move_to(edit self, point: Point, time: Duration) {
+  if edit @drag is some(drag) { drag.move_to(point, time) }
+}
+
+// Lets time pass. Call it on each frame of a drag, since a pointer that's pausing sends no events.
+pub fn Board.tick(edit self, time: Duration) {
+  if edit @drag is some(drag) { drag.wait_until(time) }
+}
+
+// Lets go of the held item at a point. Returns none if nothing is held.
+pub fn Board.drop(edit self, point: Point, time: Duration) -> Drop? {
+  var drag = try @drag.take()
+  drag.move_to(point, time)
+  dropped = drag.finish()
+  @arrangement = dropped.arrangement
+  @view = drag.view
+  dropped
+}
+
+// Ends any drag, and puts everything back as it was before the grab.
+pub fn Board.cancel(edit self) { @drag = none }

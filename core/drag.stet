@@ -1,0 +1,87 @@
+// One drag, from the grab to the drop. It applies what the gesture means to the preview.
+import ./arrangement { Arrangement, Place, Slot }
+import ./gesture { Gesture, Timing }
+import ./layout { Layout, Point, slot_at, zone_at }
+import ./preview { Offer, Preview, lift }
+
+// The part of an arrangement that's on the screen.
+pub data View { page: Size = 0 }
+
+pub type Drag {
+  layout: Layout,
+  pub readonly view: View,
+  pub readonly gesture: Gesture,
+  pub readonly preview: Preview,
+}
+
+// An item has `returned` if it's back where it was picked up.
+pub type Outcome = returned | inserted | made_folder | joined_folder
+
+// What a drop did, where the item is now, and the whole arrangement afterward.
+pub data Drop { outcome: Outcome, place: Place, arrangement: Arrangement }
+
+// Returns none if there's no item under the point.
+pub fn begin(
+  arrangement: Arrangement,
+  view: View,
+  layout: Layout,
+  timing: Timing,
+  point: Point,
+  time: Duration,
+) -> Drag? {
+  origin = Place { slot: try slot_at(layout, point, view.page) }
+  preview = try lift(arrangement, origin, layout.capacity())
+  Drag { layout, view, gesture: Gesture(point, time, timing), preview }
+}
+
+pub fn Drag.wait_until(edit self, time: Duration) {
+  @gesture.wait_until(time)
+  if @gesture.paused_rim() is some(slot) { @preview.push_aside(slot) }
+}
+
+pub fn Drag.move_to(edit self, point: Point, time: Duration) {
+  // The pointer was at its last point until now.
+  @wait_until(time)
+  if point == @gesture.trail.point { return }
+
+  zone = zone_at(@layout, point, @view.page)
+  passed = @gesture.move_to(point, zone, @layout)
+  match zone {
+    :center(slot) | :rim(slot) => @hover(slot, passed)
+    :edge(_) => @preview.enter(:page(@view.page))
+    :outside => @preview.enter(none)
+  }
+}
+
+fn Drag.hover(edit self, slot: Slot, passed: Slot?) {
+  @preview.enter(slot.area)
+  if passed is some(behind) and behind.area == slot.area { @preview.push_aside(behind) }
+
+  // An item only stands its ground if a pause over it could make a folder.
+  if @preview.offer_at(slot) is none { @preview.push_aside(slot) }
+}
+
+// The folder that a drop would make or join now.
+pub fn Drag.offer(self) -> Offer? { @preview.offer_at(try @gesture.paused_center()) }
+
+// Drops the item where the pointer is.
+pub fn Drag.finish(edit self) -> Drop {
+  outcome = @settle()
+  Drop { outcome, place: @preview.gap, arrangement: @preview.shown }
+}
+
+// Moves the gap to where the item lands.
+fn Drag.settle(edit self) -> Outcome {
+  if @offer() is some(offer) {
+    @preview.move_gap(offer.place)
+    if offer.place == @preview.origin { return :returned }
+    return if offer.folder.icons.size == 2 { :made_folder } else { :joined_folder }
+  }
+
+  match @gesture.zone {
+    :center(slot) | :rim(slot) => @preview.push_aside(slot)
+    :edge(_) | :outside => {}
+  }
+
+  if @preview.gap == @preview.origin { :returned } else { :inserted }
+}

@@ -1,0 +1,49 @@
+// Drives a board as a finger would, in the layout of core/notation.tests.
+import springboard { Board, Drop, Point }
+import ../core/notation { arranged, phone }
+
+pub data Finger { board: Board, point: Point = Point(0, 0), now: Duration = 0s }
+
+pub const nowhere = Point(150, 250)
+
+pub fn center(index: Size) -> Point { phone.page.slot_center(index) }
+pub fn dock_center(index: Size) -> Point { Point(50 + 100 * index, 350) }
+
+// Just inside the top of a slot.
+pub fn rim(index: Size) -> Point { Point(center(index).x, center(index).y - 45) }
+
+pub fn Finger.new(text: Str) -> Finger { Finger { board: Board(phone, arranged(text)) } }
+
+pub fn holding(text: Str, point: Point) -> Finger {
+  var finger = Finger(text)
+  finger.grab(point)
+  finger
+}
+
+pub fn Finger.grab(edit self, point: Point) {
+  @point = point
+  expect @board.grab(point, @now)
+}
+
+// Gets there in one event.
+pub fn Finger.jump(edit self, point: Point) {
+  @point = point
+  @now += 10ms
+  @board.move_to(point, @now)
+}
+
+// Gets there in a straight line, with an event every 10 ms.
+pub fn Finger.slide(edit self, to: Point, duration: Duration = 200ms) {
+  from = @point
+  steps = duration / 10ms
+  for step in 1..=steps {
+    @jump(Point(from.x + (to.x - from.x) * step / steps, from.y + (to.y - from.y) * step / steps))
+  }
+}
+
+pub fn Finger.wait(edit self, duration: Duration) {
+  @now += duration
+  @board.tick(@now)
+}
+
+pub fn Finger.drop(edit self) -> Drop { @board.drop(@point, @now) else panic("nothing is held") }
