@@ -61,6 +61,18 @@ pub fn Board.new(layout: Layout, take arrangement: Arrangement, timing: Timing =
 
 pub fn Board.is_dragging(self) -> Bool { @drag is not none }
 
+// The number of the page that's showing, from 0.
+pub fn Board.page(self) -> Size { @current_view().page }
+
+fn Board.current_view(self) -> View { @drag?.view else @view }
+
+// Shows a page, as after a swipe. Returns false during a drag, or if there's no such page.
+pub fn Board.show_page(edit self, page: Int) -> Bool {
+  if @is_dragging() or not (0 <= page < @arrangement.pages.size) { return false }
+  @view = View { page }
+  true
+}
+
 // Picks up the item under the point. Returns false if there's none, or if one is already held.
 pub fn Board.grab(edit self, point: Point, time: Duration) -> Bool {
   if @is_dragging() { return false }

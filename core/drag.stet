@@ -37,6 +37,18 @@ pub fn begin(
 pub fn Drag.wait_until(edit self, time: Duration) {
   @gesture.wait_until(time)
   if @gesture.paused_rim() is some(slot) { @preview.push_aside(slot) }
+
+  turns = @gesture.take_turns()
+  if turns != 0 {
+    @view.page = (@view.page + turns).clamp(0, @last_page())
+    @preview.enter(:page(@view.page))
+  }
+}
+
+// Pages turn as far as one empty page at the end, so that a drag can start a new one.
+fn Drag.last_page(self) -> Size {
+  pages = @preview.start.pages
+  if pages.last() is some(last) and last.is_empty() { pages.size - 1 } else { pages.size }
 }
 
 pub fn Drag.move_to(edit self, point: Point, time: Duration) {
@@ -67,7 +79,18 @@ pub fn Drag.offer(self) -> Offer? { @preview.offer_at(try @gesture.paused_center
 // Drops the item where the pointer is.
 pub fn Drag.finish(edit self) -> Drop {
   outcome = @settle()
-  Drop { outcome, place: @preview.gap, arrangement: @preview.shown }
+  var arrangement = @preview.shown, place = @preview.gap
+
+  // A page that the item left empty is removed, and the later ones move up.
+  if @preview.origin.slot.area is :page(source) and arrangement.pages[source].is_empty() {
+    _ = arrangement.pages.remove(source)
+    if place.slot.area is :page(number) and number > source { place.slot.area = :page(number - 1) }
+    if @view.page > source { @view.page -= 1 }
+  }
+
+  if arrangement.pages.is_empty() { arrangement.pages.push([]) }
+  @view.page = min(@view.page, arrangement.pages.size - 1)
+  Drop { outcome, place, arrangement }
 }
 
 // Moves the gap to where the item lands.
@@ -80,7 +103,10 @@ fn Drag.settle(edit self) -> Outcome {
 
   match @gesture.zone {
     :center(slot) | :rim(slot) => @preview.push_aside(slot)
-    :edge(_) | :outside => {}
+    :edge(_) => if not @preview.has_gap_in(:page(@view.page)) {
+      @preview.push_aside(Slot { area: :page(@view.page), index: @preview.capacity.page - 1 })
+    }
+    :outside => {}
   }
 
   if @preview.gap == @preview.origin { :returned } else { :inserted }

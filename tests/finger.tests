@@ -5,6 +5,8 @@ import ../core/notation { arranged, phone }
 pub data Finger { board: Board, point: Point = Point(0, 0), now: Duration = 0s }
 
 pub const nowhere = Point(150, 250)
+pub const left_edge = Point(0, 50)
+pub const right_edge = Point(299, 50)
 
 pub fn center(index: Size) -> Point { phone.page.slot_center(index) }
 pub fn dock_center(index: Size) -> Point { Point(50 + 100 * index, 350) }
