@@ -66,11 +66,31 @@ pub fn Board.page(self) -> Size { @current_view().page }
 
 fn Board.current_view(self) -> View { @drag?.view else @view }
 
-// Shows a page, as after a swipe. Returns false during a drag, or if there's no such page.
+// Shows a page, as after a swipe, and closes any folder. Returns false during a drag, or if there's
+// no such page.
 pub fn Board.show_page(edit self, page: Int) -> Bool {
   if @is_dragging() or not (0 <= page < @arrangement.pages.size) { return false }
   @view = View { page }
   true
+}
+
+// The place of the item under a point, as for a tap. It ignores any drag in progress.
+pub fn Board.place_at(self, point: Point) -> Place? {
+  drags.place_at(@arrangement, @view, @layout, point)
+}
+
+// Opens a folder, and shows its page, so that its icons can be dragged. Returns false during a
+// drag, or if the slot holds no folder.
+pub fn Board.open_folder(edit self, slot: Slot) -> Bool {
+  if @is_dragging() or @arrangement.get(slot) is not some(:folder(_)) { return false }
+  if slot.area is :page(number) { @view.page = number }
+  @view.open_folder = slot
+  true
+}
+
+// Returns false during a drag, or if no folder is open.
+pub fn Board.close_folder(edit self) -> Bool {
+  not @is_dragging() and @view.open_folder.take() is not none
 }
 
 // Picks up the item under the point. Returns false if there's none, or if one is already held.

@@ -5,7 +5,7 @@ import ./layout { Layout, Point, slot_at, zone_at }
 import ./preview { Offer, Preview, lift }
 
 // The part of an arrangement that's on the screen.
-pub data View { page: Size = 0 }
+pub data View { page: Size = 0, open_folder: Slot? = none }
 
 pub type Drag {
   layout: Layout,
@@ -20,6 +20,16 @@ pub type Outcome = returned | inserted | made_folder | joined_folder
 // What a drop did, where the item is now, and the whole arrangement afterward.
 pub data Drop { outcome: Outcome, place: Place, arrangement: Arrangement }
 
+// The place of the item under a point. While a folder is open, only its icons can be reached.
+pub fn place_at(arrangement: Arrangement, view: View, layout: Layout, point: Point) -> Place? {
+  place = match view.open_folder {
+    some(slot) => Place { slot, in_folder: try layout.folder.index_at(point) }
+    none => Place { slot: try slot_at(layout, point, view.page) }
+  }
+
+  if arrangement.item_at(place) is none { none } else { place }
+}
+
 // Returns none if there's no item under the point.
 pub fn begin(
   arrangement: Arrangement,
@@ -29,7 +39,7 @@ pub fn begin(
   point: Point,
   time: Duration,
 ) -> Drag? {
-  origin = Place { slot: try slot_at(layout, point, view.page) }
+  origin = try place_at(arrangement, view, layout, point)
   preview = try lift(arrangement, origin, layout.capacity())
   Drag { layout, view, gesture: Gesture(point, time, timing), preview }
 }
@@ -56,6 +66,22 @@ pub fn Drag.move_to(edit self, point: Point, time: Duration) {
   @wait_until(time)
   if point == @gesture.trail.point { return }
 
+  if @view.open_folder is some(slot) and @layout.folder.index_at(point) is some(index) {
+    // The folder hides the slots and edges behind it.
+    _ = @gesture.move_to(point, :outside, @layout)
+    last = @preview.start.items(slot.area)[slot.index].icons().size - 1
+    @preview.move_gap(Place { slot, in_folder: min(index, last) })
+  } else {
+    @close_folder()
+    @move_over_page(point)
+  }
+}
+
+fn Drag.close_folder(edit self) {
+  if @view.open_folder.take() is not none { @preview.move_gap(@preview.origin) }
+}
+
+fn Drag.move_over_page(edit self, point: Point) {
   zone = zone_at(@layout, point, @view.page)
   passed = @gesture.move_to(point, zone, @layout)
   match zone {

@@ -1,6 +1,6 @@
 // Drives a board as a finger would, in the layout of core/notation.tests.
 import springboard { Board, Drop, Point }
-import ../core/notation { arranged, phone }
+import ../core/notation { arranged, on_page, phone }
 
 pub data Finger { board: Board, point: Point = Point(0, 0), now: Duration = 0s }
 
@@ -9,6 +9,7 @@ pub const left_edge = Point(0, 50)
 pub const right_edge = Point(299, 50)
 
 pub fn center(index: Size) -> Point { phone.page.slot_center(index) }
+pub fn folder_center(index: Size) -> Point { phone.folder.slot_center(index) }
 pub fn dock_center(index: Size) -> Point { Point(50 + 100 * index, 350) }
 
 // Just inside the top of a slot.
@@ -19,6 +20,14 @@ pub fn Finger.new(text: Str) -> Finger { Finger { board: Board(phone, arranged(t
 pub fn holding(text: Str, point: Point) -> Finger {
   var finger = Finger(text)
   finger.grab(point)
+  finger
+}
+
+// Opens the folder in the first slot, and picks up its first icon.
+pub fn holding_from_folder(text: Str) -> Finger {
+  var finger = Finger(text)
+  expect finger.board.open_folder(on_page(0, 0).slot)
+  finger.grab(folder_center(0))
   finger
 }
 
