@@ -9,6 +9,7 @@ import ./core/arrangement as arrangements
 import ./core/drag as drags { Drag, View }
 import ./core/gesture
 import ./core/layout as layouts
+import ./core/scene as scenes
 
 pub type Delay = gesture.Delay
 
@@ -39,6 +40,11 @@ pub type Layout = layouts.Layout
 pub type Timing = gesture.Timing
 
 // What a board returns.
+pub type Scene = scenes.Scene
+pub type Tile = scenes.Tile
+pub type Held = scenes.Held
+pub type OpenFolder = scenes.OpenFolder
+pub type FolderPreview = scenes.FolderPreview
 pub type Drop = drags.Drop
 pub type Outcome = drags.Outcome
 
@@ -122,3 +128,21 @@ pub fn Board.drop(edit self, point: Point, time: Duration) -> Drop? {
 
 // Ends any drag, and puts everything back as it was before the grab.
 pub fn Board.cancel(edit self) { @drag = none }
+
+// Everything that's on the screen now.
+pub fn Board.scene(self) -> Scene {
+  match @drag {
+    some(drag) => scenes.during(drag, @layout)
+    none => scenes.at_rest(@arrangement, @view, @layout)
+  }
+}
+
+// The tiles of any page as it looks now, for sliding it into view. They're placed as if it were
+// showing, and a page past the end has none.
+pub fn Board.page_tiles(self, page: Size) -> List<Tile> {
+  match @drag {
+    some(drag) =>
+      scenes.tiles(drag.preview.shown, :page(page), drag.view, @layout, drag.preview.gap)
+    none => scenes.tiles(@arrangement, :page(page), @view, @layout, none)
+  }
+}

@@ -1,7 +1,7 @@
 // One drag, from the grab to the drop. It applies what the gesture means to the preview.
 import ./arrangement { Arrangement, Place, Slot }
 import ./gesture { Gesture, Timing }
-import ./layout { Layout, Point, slot_at, zone_at }
+import ./layout { Layout, Point, Rect, rect_of, slot_at, zone_at }
 import ./preview { Offer, Preview, lift }
 
 // The part of an arrangement that's on the screen.
@@ -9,6 +9,7 @@ pub data View { page: Size = 0, open_folder: Slot? = none }
 
 pub type Drag {
   layout: Layout,
+  grabbed_at: Point,
   pub readonly view: View,
   pub readonly gesture: Gesture,
   pub readonly preview: Preview,
@@ -41,7 +42,7 @@ pub fn begin(
 ) -> Drag? {
   origin = try place_at(arrangement, view, layout, point)
   preview = try lift(arrangement, origin, layout.capacity())
-  Drag { layout, view, gesture: Gesture(point, time, timing), preview }
+  Drag { layout, grabbed_at: point, view, gesture: Gesture(point, time, timing), preview }
 }
 
 pub fn Drag.wait_until(edit self, time: Duration) {
@@ -97,6 +98,17 @@ fn Drag.hover(edit self, slot: Slot, passed: Slot?) {
 
   // An item only stands its ground if a pause over it could make a folder.
   if @preview.offer_at(slot) is none { @preview.push_aside(slot) }
+}
+
+// The held item stays under the pointer just as it was grabbed.
+pub fn Drag.held_rect(self) -> Rect {
+  rect = rect_of(@layout, @preview.origin)
+  pointer = @gesture.trail.point
+  Rect {
+    ..rect,
+    left: rect.left + pointer.x - @grabbed_at.x,
+    top: rect.top + pointer.y - @grabbed_at.y,
+  }
 }
 
 // The folder that a drop would make or join now.

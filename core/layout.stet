@@ -1,6 +1,6 @@
 // Where the slots are on the screen, and what lies under a point. Lengths are in the caller's
 // units, x runs to the right and y runs down.
-import ./arrangement { Area, Capacity, Slot }
+import ./arrangement { Area, Capacity, Place, Slot }
 
 // Within this range, the square of any distance fits in an Int.
 const max_coordinate = 1_000_000_000
@@ -96,6 +96,13 @@ pub fn grid_of(layout: Layout, area: Area) -> Grid {
   match area {
     :page(_) => layout.page
     :dock => layout.dock else panic("only a layout with a dock has slots there")
+  }
+}
+
+pub fn rect_of(layout: Layout, place: Place) -> Rect {
+  match place.in_folder {
+    some(index) => layout.folder.slot_rect(index)
+    none => grid_of(layout, place.slot.area).slot_rect(place.slot.index)
   }
 }
 

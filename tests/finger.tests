@@ -1,5 +1,5 @@
 // Drives a board as a finger would, in the layout of core/notation.tests.
-import springboard { Board, Drop, Point }
+import springboard { Arrangement, Board, Drop, Point }
 import ../core/notation { arranged, on_page, phone }
 
 pub data Finger { board: Board, point: Point = Point(0, 0), now: Duration = 0s }
@@ -58,3 +58,12 @@ pub fn Finger.wait(edit self, duration: Duration) {
 }
 
 pub fn Finger.drop(edit self) -> Drop { @board.drop(@point, @now) else panic("nothing is held") }
+
+// What's drawn on every page and in the dock, which leaves out the held item.
+pub fn drawn(board: Board) -> Arrangement {
+  scene = board.scene()
+  Arrangement {
+    pages: List.filled_by(scene.page_count, page => board.page_tiles(page).map(tile => tile.item)),
+    dock: scene.dock.map(tile => tile.item),
+  }
+}
