@@ -1,3 +1,4 @@
+import springboard { Point }
 import ../core/notation { arranged, in_dock, on_page }
 import ./finger {
   Finger, center, dock_center, folder_center, holding_from_folder, nowhere, right_edge,
@@ -54,4 +55,12 @@ test "a pause over the icon's own folder puts it back" {
   finger.wait(500ms)
   dropped = finger.drop()
   expect dropped.outcome == :returned and dropped.arrangement == arranged("Work:x+a b")
+}
+
+test "a pause in an open folder isn't a pause over the icon behind it" {
+  var finger = holding_from_folder("x+a b c")
+  finger.slide(Point(249, 50))
+  finger.wait(1s)
+  finger.jump(Point(251, 50))
+  expect finger.drop().arrangement == arranged("a b x c")
 }

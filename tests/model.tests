@@ -1,0 +1,95 @@
+// Slow, plain versions of the rules, which call none of the package's code.
+import springboard { Arrangement, Folder, Item, Place, Point, Rect }
+
+// Stands for the held item.
+pub const marker = Item.icon("held")
+
+pub fn icons_in(item: Item) -> List<Text> {
+  match item {
+    :icon(icon) => [icon]
+    :folder(folder) => folder.icons
+  }
+}
+
+pub fn all_items(arrangement: Arrangement) -> List<Item> {
+  arrangement.pages.flat_map(page => page) + arrangement.dock
+}
+
+pub fn all_icons(arrangement: Arrangement) -> List<Text> {
+  all_items(arrangement).flat_map(item => icons_in(item)).sorted()
+}
+
+// Replaces every item with any number of items.
+fn rewritten(arrangement: Arrangement, rewrite: fn(Item) -> List<Item>) -> Arrangement {
+  Arrangement {
+    pages: arrangement.pages.map(page => page.flat_map(item => rewrite(item))),
+    dock: arrangement.dock.flat_map(item => rewrite(item)),
+  }
+}
+
+pub fn replaced(arrangement: Arrangement, target: Item, items: List<Item>) -> Arrangement {
+  rewritten(arrangement, item => if item == target { items } else { [item] })
+}
+
+pub fn without(arrangement: Arrangement, held: Item) -> Arrangement {
+  rewritten(arrangement, item => {
+    rest = icons_in(item).filter(icon => not icons_in(held).has(icon))
+    if item is :folder(folder) and rest.size > 1 {
+      return [:folder(Folder { ..folder, icons: rest })]
+    }
+
+    rest.map(icon => Item.icon(icon))
+  })
+}
+
+// The arrangement with a marker in the given slot, in place of the held item.
+pub fn marked(start: Arrangement, held: Item, place: Place, page_size: Int) -> Arrangement {
+  var after = without(start, held)
+  after.pages.push([])
+  match place.slot.area {
+    :page(number) => after.pages[number].insert(place.slot.index, marker)
+    :dock => after.dock.insert(place.slot.index, marker)
+  }
+
+  for number in 0..after.pages.size {
+    if after.pages[number].size > page_size {
+      extra = after.pages[number].remove(page_size)
+      after.pages[number + 1].insert(0, extra)
+    }
+  }
+
+  if after.pages[start.pages.size].is_empty() { _ = after.pages.pop() }
+  after
+}
+
+pub data Sample { point: Point, time: Duration, is_over_open_folder: Bool = false }
+
+// Whether the pointer spent 500 ms at no more than 50 units a second in the center of a slot of 100
+// by 100, and has stayed in that center since.
+pub fn has_paused(path: [Sample], now: Duration, slot: Rect) -> Bool {
+  for first in reverse 1..path.size {
+    point = path[first].point
+    if path[first].is_over_open_folder { return false }
+    if not (20 <= point.x - slot.left <= 80 and 20 <= point.y - slot.top <= 80) { return false }
+    end = path[first].time + 500ms
+    var is_slow = true
+    for later in first + 1..path.size {
+      if path[later].time < end and is_fast(path, later) { is_slow = false }
+    }
+
+    if is_slow and end <= now { return true }
+  }
+
+  false
+}
+
+// Whether a sample is 6 units or more from anywhere that the pointer was in the 100 ms before it.
+fn is_fast(path: [Sample], at: Int) -> Bool {
+  for earlier in 0..at {
+    (a, b) = (path[earlier].point, path[at].point)
+    is_recent = path[earlier + 1].time > path[at].time - 100ms
+    if is_recent and (a.x - b.x).pow(2) + (a.y - b.y).pow(2) >= 36 { return true }
+  }
+
+  false
+}
