@@ -1,5 +1,5 @@
 // One drag, from the grab to the drop. It applies what the gesture means to the preview.
-import ./arrangement { Arrangement, Place, Slot }
+import ./arrangement { Area, Arrangement, Place, Slot }
 import ./gesture { Gesture, Timing }
 import ./layout { Layout, Point, Rect, rect_of, slot_at, zone_at }
 import ./preview { Offer, Preview, lift }
@@ -85,19 +85,17 @@ fn Drag.close_folder(edit self) {
 fn Drag.move_over_page(edit self, point: Point) {
   zone = zone_at(@layout, point, @view.page)
   passed = @gesture.move_to(point, zone, @layout)
-  match zone {
-    :center(slot) | :rim(slot) => @hover(slot, passed)
-    :edge(_) => @preview.enter(:page(@view.page))
-    :outside => @preview.enter(none)
+  area: Area? = match zone {
+    :center(slot) | :rim(slot) => slot.area
+    :edge(_) => :page(@view.page)
+    :outside => none
   }
-}
 
-fn Drag.hover(edit self, slot: Slot, passed: Slot?) {
-  @preview.enter(slot.area)
-  if passed is some(behind) and behind.area == slot.area { @preview.push_aside(behind) }
+  @preview.enter(area)
+  if passed is some(slot) and slot.area == area { @preview.push_aside(slot) }
 
   // An item only stands its ground if a pause over it could make a folder.
-  if @preview.offer_at(slot) is none { @preview.push_aside(slot) }
+  if zone.slot() is some(slot) and @preview.offer_at(slot) is none { @preview.push_aside(slot) }
 }
 
 // The held item stays under the pointer just as it was grabbed.

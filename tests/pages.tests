@@ -86,3 +86,9 @@ test "the caller can show any page between drags" {
   finger.slide(center(0))
   expect finger.drop().arrangement == arranged("a | x b")
 }
+
+test "a sweep that ends at an edge pushes the last icon in its row too" {
+  var finger = holding("x a b c", center(0))
+  finger.slide(right_edge, each(50ms, 200ms, 1s))
+  expect finger.drop().arrangement == arranged("a b x c")
+}
