@@ -56,10 +56,39 @@ pub type Board {
   view: View = View {},
   drag: Drag? = none,
 }
+  // No icon is repeated, and none is ever lost or gained.
+  claim every icon: Icon { @arrangement.copies(icon) <= 1 }
+  claim every method {
+    every icon: Icon { @arrangement.copies(icon) == (old @arrangement).copies(icon) }
+  }
+
+  // Nothing is over its capacity, and every folder has at least two icons.
+  claim @arrangement.fits(@layout.capacity())
+
+  // Only a drop changes the arrangement.
+  claim every method except [drop] { @arrangement == old @arrangement }
+
+  claim @view.page < @arrangement.pages.size
+  claim if @drag is some(drag) {
+    drag.preview.start == @arrangement
+      and drag.preview.capacity == @layout.capacity()
+      and not drag.preview.is_grouping()
+  }
 
 // Starts on the first page. An arrangement with no pages gets an empty one.
 pub fn Board.new(layout: Layout, take arrangement: Arrangement, timing: Timing = Timing {}) -> Board
     fails ArrangementError {
+  spec given = old arrangement
+
+  claim succeeds == (given.fits(layout.capacity()) and every icon: Icon { given.copies(icon) <= 1 })
+  claim if succeeds {
+    result.layout == layout and result.arrangement.dock == given.dock
+  }
+
+  claim if succeeds {
+    result.arrangement.pages == if given.pages.is_empty() { [[]] } else { given.pages }
+  }
+
   arrangements.check(arrangement, layout.capacity())
   if arrangement.pages.is_empty() { arrangement.pages.push([]) }
   Board { layout, timing, arrangement }
@@ -118,6 +147,15 @@ pub fn Board.tick(edit self, time: Duration) {
 
 // Lets go of the held item at a point. Returns none if nothing is held.
 pub fn Board.drop(edit self, point: Point, time: Duration) -> Drop? {
+  claim (result is not none) == (old self).is_dragging()
+  claim @arrangement == if result is some(dropped) { dropped.arrangement } else { old @arrangement }
+
+  // Without a pause over a center, nothing is grouped.
+  claim if old @drag is some(before) and not before.gesture.has_paused_by(time) {
+    @arrangement.groups_nothing_new(old @arrangement)
+      and result?.outcome is some(:returned | :inserted)
+  }
+
   var drag = try @drag.take()
   drag.move_to(point, time)
   dropped = drag.finish()

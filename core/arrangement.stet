@@ -202,3 +202,29 @@ pub spec fn Item.fits(self, capacity: Capacity) -> Bool {
     :folder(folder) => 2 <= folder.icons.size <= capacity.folder
   }
 }
+
+// How many times an icon appears inside a folder.
+pub spec fn Arrangement.filed(self, icon: Icon) -> Int {
+  filed_on_pages(@pages, icon) + filed_in(@dock, icon)
+}
+
+pub spec fn filed_on_pages(pages: [List<Item>], icon: Icon) -> Int {
+  pages.sum(page => filed_in(page, icon))
+}
+
+spec fn filed_in(items: [Item], icon: Icon) -> Int { items.sum(item => item.filed(icon)) }
+
+pub spec fn Item.filed(self, icon: Icon) -> Int {
+  if self is :folder(_) { @copies(icon) } else { 0 }
+}
+
+// It has exactly the icons that `before` had, and it fits if that did.
+pub spec fn Arrangement.is_rearranged(self, before: Arrangement, capacity: Capacity) -> Bool {
+  (every icon: Icon { @copies(icon) == before.copies(icon) })
+    and (@fits(capacity) or not before.fits(capacity))
+}
+
+// No icon is in a folder unless it was in one before.
+pub spec fn Arrangement.groups_nothing_new(self, before: Arrangement) -> Bool {
+  every icon: Icon { @filed(icon) <= before.filed(icon) }
+}

@@ -14,6 +14,19 @@ pub type Drag {
   pub readonly gesture: Gesture,
   pub readonly preview: Preview,
 }
+  claim every method {
+    @preview.start == old @preview.start and @preview.capacity == old @preview.capacity
+  }
+
+  // A folder is only open while the held icon is one of its own.
+  claim if @view.open_folder is some(slot) {
+    @preview.origin.slot == slot and @preview.origin.in_folder is not none
+  }
+
+  // Only the drop can put the icon into a folder.
+  claim every method except [finish, settle] {
+    if @preview.is_grouping() { (old @preview).is_grouping() }
+  }
 
 // An item has `returned` if it's back where it was picked up.
 pub type Outcome = returned | inserted | made_folder | joined_folder
@@ -63,6 +76,8 @@ fn Drag.last_page(self) -> Size {
 }
 
 pub fn Drag.move_to(edit self, point: Point, time: Duration) {
+  claim if @gesture.paused_center() is not none { (old @gesture).has_paused_by(time) }
+
   // The pointer was at its last point until now.
   @wait_until(time)
   if point == @gesture.trail.point { return }
@@ -114,6 +129,14 @@ pub fn Drag.offer(self) -> Offer? { @preview.offer_at(try @gesture.paused_center
 
 // Drops the item where the pointer is.
 pub fn Drag.finish(edit self) -> Drop {
+  claim result.arrangement.is_rearranged(@preview.start, @preview.capacity)
+  claim if (old @gesture).paused_center() is none and not (old @preview).is_grouping() {
+    result.arrangement.groups_nothing_new(@preview.start)
+      and result.outcome is :returned | :inserted
+  }
+
+  claim @view.page < result.arrangement.pages.size
+
   outcome = @settle()
   var arrangement = @preview.shown, place = @preview.gap
 

@@ -37,6 +37,19 @@ pub fn Gesture.wait_until(edit self, time: Duration) { @now = max(@now, time) }
 
 // Moves the pointer to a point in the given zone, and returns the slot that it swept past, if any.
 pub fn Gesture.move_to(edit self, point: Point, zone: Zone, layout: Layout) -> Slot? {
+  claim @zone == zone and @now == old @now and @timing == old @timing
+
+  // Entering a zone, or moving fast before a pause is complete, starts the wait again.
+  claim if zone != old @zone { @since == @now }
+  claim if zone is :center(_)
+      and (old self).paused_center() is none
+      and @trail.speed() > @timing.pause_speed {
+    @since == @now
+  }
+
+  // Only the passing of time completes a pause.
+  claim if @paused_center() is some(slot) { (old self).paused_center() == slot }
+
   previous = @zone
   @trail.move_to(point, @now)
   is_fast = @trail.speed() > @timing.pause_speed
@@ -83,4 +96,9 @@ pub fn Gesture.take_turns(edit self) -> Int {
     :left => -turns
     :right => turns
   }
+}
+
+// Whether the pointer has waited out the delay in a center, if it stays there until the given time.
+pub spec fn Gesture.has_paused_by(self, time: Duration) -> Bool {
+  @zone is :center(_) and max(@now, time) - @since >= @timing.group_delay
 }

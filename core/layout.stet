@@ -85,6 +85,10 @@ pub fn Grid.index_at(self, point: Point) -> Size? {
 }
 
 pub fn Layout.capacity(self) -> Capacity {
+  claim result.page == @page.rows * @page.columns
+    and result.folder == @folder.rows * @folder.columns
+  claim result.dock == if @dock is some(dock) { dock.rows * dock.columns } else { 0 }
+
   Capacity {
     page: @page.slot_count(),
     dock: if @dock is some(dock) { dock.slot_count() } else { 0 },

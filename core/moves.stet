@@ -1,18 +1,15 @@
 // Moving one item in an arrangement. Nothing here knows about pointers or time.
 import ./arrangement {
   Area, Arrangement, Capacity, Folder, Icon, Item, Place, Slot, as_folder, copies_on_pages,
-  pages_fit,
+  filed_on_pages, pages_fit,
 }
 
 // Returns the arrangement in which the item at `from` has moved to `to`, or none if there's no such
 // item or it can't go there. `to` is where it ends up, once the hole that it left has closed.
 // Moving an icon inside another icon makes a folder of the two.
 pub fn moved(before: Arrangement, from: Place, to: Place, capacity: Capacity) -> Arrangement? {
-  claim if result is some(after) {
-    every icon: Icon { after.copies(icon) == before.copies(icon) }
-  }
-
-  claim if result is some(after) and before.fits(capacity) { after.fits(capacity) }
+  claim if result is some(after) { after.is_rearranged(before, capacity) }
+  claim if result is some(after) and not is_grouping(from, to) { after.groups_nothing_new(before) }
 
   var after = before
   if from.slot == to.slot and from.in_folder is some(old_index) and to.in_folder is some(index) {
@@ -44,6 +41,12 @@ fn items_to_edit(arrangement: Arrangement, area: Area) -> edit List<Item> {
 fn take_out(edit arrangement: Arrangement, from: Place) -> Item? {
   claim if result is some(item) {
     every icon: Icon {
+      arrangement.filed(icon) + item.filed(icon) <= (old arrangement).filed(icon)
+    }
+  }
+
+  claim if result is some(item) {
+    every icon: Icon {
       arrangement.copies(icon) + item.copies(icon) == (old arrangement).copies(icon)
     }
   }
@@ -65,6 +68,7 @@ fn take_out(edit arrangement: Arrangement, from: Place) -> Item? {
 
 // This and the next two functions return false if the move isn't possible.
 fn reorder_folder(edit arrangement: Arrangement, slot: Slot, from: Size, to: Size) -> Bool {
+  claim every icon: Icon { arrangement.filed(icon) == (old arrangement).filed(icon) }
   claim every icon: Icon { arrangement.copies(icon) == (old arrangement).copies(icon) }
   claim every capacity: Capacity {
     if (old arrangement).fits(capacity) { arrangement.fits(capacity) }
@@ -115,6 +119,12 @@ fn put_in_slot(
 ) -> Bool {
   claim if result {
     every icon: Icon {
+      arrangement.filed(icon) == (old arrangement).filed(icon) + (old item).filed(icon)
+    }
+  }
+
+  claim if result {
+    every icon: Icon {
       arrangement.copies(icon) == (old arrangement).copies(icon) + (old item).copies(icon)
     }
   }
@@ -147,6 +157,10 @@ fn insert_and_spill(
   capacity: Capacity,
 ) {
   claim every icon: Icon {
+    filed_on_pages(pages, icon) == filed_on_pages(old pages, icon) + (old item).filed(icon)
+  }
+
+  claim every icon: Icon {
     copies_on_pages(pages, icon) == copies_on_pages(old pages, icon) + (old item).copies(icon)
   }
 
@@ -156,6 +170,11 @@ fn insert_and_spill(
 
   var carried = item
   for number in first_page..pages.size {
+    invariant every icon: Icon {
+      filed_on_pages(pages, icon) + carried.filed(icon)
+        == filed_on_pages(old pages, icon) + (old item).filed(icon)
+    }
+
     invariant every icon: Icon {
       copies_on_pages(pages, icon) + carried.copies(icon)
         == copies_on_pages(old pages, icon) + (old item).copies(icon)
@@ -172,4 +191,9 @@ fn insert_and_spill(
   }
 
   pages.push([carried])
+}
+
+// Whether a move puts an icon inside anything but the folder that it's already in.
+pub spec fn is_grouping(from: Place, to: Place) -> Bool {
+  to.in_folder is not none and (from.in_folder is none or from.slot != to.slot)
 }

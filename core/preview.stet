@@ -14,6 +14,16 @@ pub type Preview {
   // This has the held item in the gap.
   pub readonly shown: Arrangement,
 }
+  // What's shown depends on where the gap is, and not on where it has been.
+  claim if @gap == @origin {
+    @shown == @start
+  } else {
+    moved(@start, @origin, @gap, @capacity) == @shown
+  }
+  claim @shown.is_rearranged(@start, @capacity)
+  claim @is_grouping() or @shown.groups_nothing_new(@start)
+
+pub spec fn Preview.is_grouping(self) -> Bool { moves.is_grouping(@origin, @gap) }
 
 // A folder that the held icon could be dropped into, as it would be afterward.
 pub data Offer { place: Place, folder: Folder }

@@ -1,5 +1,5 @@
 // Plays a few drags on a small home screen, and prints what a launcher would draw.
-import springboard { Arrangement, Board, Grid, Item, Layout, Point, Scene, Tile }
+import springboard { Arrangement, Board, Folder, Grid, Item, Layout, Point, Scene, Tile }
 
 const page_grid = Grid { left: 20, columns: 3, rows: 2, slot_width: 100, slot_height: 100 }
 const dock_grid = Grid { left: 20, top: 220, columns: 3, slot_width: 100, slot_height: 100 }
@@ -88,7 +88,7 @@ fn print_grid(title: Str, grid: Grid, tiles: [Tile], scene: Scene) {
     rect = grid.slot_rect(index)
     if scene.held?.gap == rect { cell = "____" }
     if scene.folder_preview is some(preview) and preview.rect == rect {
-      cell = "{label(:folder(preview.folder))}?"
+      cell = "{folder_label(preview.folder)}?"
     }
   }
 
@@ -102,6 +102,8 @@ fn print_grid(title: Str, grid: Grid, tiles: [Tile], scene: Scene) {
 fn label(item: Item) -> Text {
   match item {
     :icon(icon) => icon
-    :folder(folder) => "[{folder.icons.join(" ")}]"
+    :folder(folder) => folder_label(folder)
   }
 }
+
+fn folder_label(folder: Folder) -> Text { "[{folder.icons.join(" ")}]" }
