@@ -11,16 +11,6 @@ import ./core/gesture
 import ./core/layout as layouts
 import ./core/scene as scenes
 
-pub type Delay = gesture.Delay
-
-pub type Percent = layouts.Percent
-
-pub type Extent = layouts.Extent
-
-pub type LineCount = layouts.LineCount
-
-pub type Coordinate = layouts.Coordinate
-
 // What is arranged.
 pub type Icon = arrangements.Icon
 pub type Folder = arrangements.Folder
@@ -38,6 +28,13 @@ pub type Rect = layouts.Rect
 pub type Grid = layouts.Grid
 pub type Layout = layouts.Layout
 pub type Timing = gesture.Timing
+
+// The ranges of their fields.
+pub type Delay = gesture.Delay
+pub type Percent = layouts.Percent
+pub type Extent = layouts.Extent
+pub type LineCount = layouts.LineCount
+pub type Coordinate = layouts.Coordinate
 
 // What a board returns.
 pub type Scene = scenes.Scene
@@ -97,9 +94,7 @@ pub fn Board.new(layout: Layout, take arrangement: Arrangement, timing: Timing =
 pub fn Board.is_dragging(self) -> Bool { @drag is not none }
 
 // The number of the page that's showing, from 0.
-pub fn Board.page(self) -> Size { @current_view().page }
-
-fn Board.current_view(self) -> View { @drag?.view else @view }
+pub fn Board.page(self) -> Size { @drag?.view.page else @view.page }
 
 // Shows a page, as after a swipe, and closes any folder. Returns false during a drag, or if there's
 // no such page.

@@ -1,7 +1,7 @@
 // Moving one item in an arrangement. Nothing here knows about pointers or time.
 import ./arrangement {
-  Area, Arrangement, Capacity, Folder, Icon, Item, Place, Slot, as_folder, copies_on_pages,
-  filed_on_pages, pages_fit,
+  Area, Arrangement, Capacity, Icon, Item, Place, Slot, as_folder, copies_on_pages, filed_on_pages,
+  pages_fit,
 }
 
 // Returns the arrangement in which the item at `from` has moved to `to`, or none if there's no such
