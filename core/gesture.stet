@@ -43,7 +43,7 @@ pub fn Gesture.move_to(edit self, point: Point, zone: Zone, layout: Layout) -> S
   claim if zone != old @zone { @since == @now }
   claim if zone is :center(_)
       and (old self).paused_center() is none
-      and @trail.speed() > @timing.pause_speed {
+      and @trail.is_faster_than(@timing.pause_speed) {
     @since == @now
   }
 
@@ -52,7 +52,7 @@ pub fn Gesture.move_to(edit self, point: Point, zone: Zone, layout: Layout) -> S
 
   previous = @zone
   @trail.move_to(point, @now)
-  is_fast = @trail.speed() > @timing.pause_speed
+  is_fast = @trail.is_faster_than(@timing.pause_speed)
   if zone != previous {
     @zone = zone
     @since = @now

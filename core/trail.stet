@@ -24,15 +24,16 @@ pub fn Trail.move_to(edit self, point: Point, time: Duration) {
   @point = point
 }
 
-// In units a second, as of the last move. It goes by the farthest footprint, and not the oldest, so
-// that scrubbing back and forth isn't taken for standing still.
-pub fn Trail.speed(self) -> Int {
+// Compares the speed as of the last move with one in units a second. It goes by the farthest
+// footprint, and not the oldest, so that scrubbing back and forth isn't taken for standing still.
+pub fn Trail.is_faster_than(self, speed: Size) -> Bool {
   var farthest = 0
   for footprint in @footprints {
     farthest = max(farthest, squared_distance(footprint.point, @point))
   }
 
-  farthest.isqrt() * (1s / window)
+  // Both sides are squared, since a rounded distance would pass a slow movement off as a pause.
+  i128(farthest) * (1s / window).pow(2) > i128(speed) * speed
 }
 
 pub fn Trail.is_heading_away_from(self, target: Point) -> Bool {

@@ -1,4 +1,4 @@
-import springboard { Arrangement, Board, Drop, Point, Timing }
+import springboard { Arrangement, Board, Drop, Outcome, Point, Timing }
 import ../core/notation { arranged, in_dock, on_page, phone }
 import ./finger { Finger, center, dock_center, holding, nowhere, rim }
 
@@ -28,6 +28,14 @@ test "a steady movement makes no folder, even if it's in a center for longer tha
   var finger = holding("x a b", center(0))
   finger.slide(Point(180, 50), 1300ms)
   expect finger.drop().arrangement == arranged("a x b")
+}
+
+test "scrubbing on a slant makes no folder, even when it's only just too fast" {
+  // These are 50, 51 and 57 units a second.
+  (x, y, outcome) = each((3, 4, Outcome.made_folder), (5, 1, :inserted), (4, 4, :inserted))
+  var finger = holding("x a", center(0))
+  for step in 0..200 { finger.jump(Point(150 + step % 2 * x, 50 + step % 2 * y)) }
+  expect finger.drop().outcome == outcome
 }
 
 test "an icon waits for a finger that comes straight at it, from any side and at any speed" {

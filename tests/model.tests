@@ -83,12 +83,12 @@ pub fn has_paused(path: [Sample], now: Duration, slot: Rect) -> Bool {
   false
 }
 
-// Whether a sample is 6 units or more from anywhere that the pointer was in the 100 ms before it.
+// Whether a sample is over 5 units from anywhere that the pointer was in the 100 ms before it.
 fn is_fast(path: [Sample], at: Int) -> Bool {
   for earlier in 0..at {
     (a, b) = (path[earlier].point, path[at].point)
     is_recent = path[earlier + 1].time > path[at].time - 100ms
-    if is_recent and (a.x - b.x).pow(2) + (a.y - b.y).pow(2) >= 36 { return true }
+    if is_recent and (a.x - b.x).pow(2) + (a.y - b.y).pow(2) > 25 { return true }
   }
 
   false
