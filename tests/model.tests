@@ -1,5 +1,5 @@
 // Slow, plain versions of the rules, which call none of the package's code.
-import springboard { Arrangement, Folder, Item, Place, Point, Rect }
+import springboard { Arrangement, Folder, Item, Place }
 
 // Stands for the held item.
 pub const marker = Item.icon("held")
@@ -60,36 +60,4 @@ pub fn marked(start: Arrangement, held: Item, place: Place, page_size: Int) -> A
 
   if after.pages[start.pages.size].is_empty() { _ = after.pages.pop() }
   after
-}
-
-pub data Sample { point: Point, time: Duration, is_over_open_folder: Bool = false }
-
-// Whether the pointer spent 500 ms at no more than 50 units a second in the center of a slot of 100
-// by 100, and has stayed in that center since.
-pub fn has_paused(path: [Sample], now: Duration, slot: Rect) -> Bool {
-  for first in reverse 1..path.size {
-    point = path[first].point
-    if path[first].is_over_open_folder { return false }
-    if not (20 <= point.x - slot.left <= 80 and 20 <= point.y - slot.top <= 80) { return false }
-    end = path[first].time + 500ms
-    var is_slow = true
-    for later in first + 1..path.size {
-      if path[later].time < end and is_fast(path, later) { is_slow = false }
-    }
-
-    if is_slow and end <= now { return true }
-  }
-
-  false
-}
-
-// Whether a sample is over 5 units from anywhere that the pointer was in the 100 ms before it.
-fn is_fast(path: [Sample], at: Int) -> Bool {
-  for earlier in 0..at {
-    (a, b) = (path[earlier].point, path[at].point)
-    is_recent = path[earlier + 1].time > path[at].time - 100ms
-    if is_recent and (a.x - b.x).pow(2) + (a.y - b.y).pow(2) > 25 { return true }
-  }
-
-  false
 }

@@ -1,0 +1,122 @@
+// A plain model of what the pointer is over, and whether it has paused. It searches every slot and
+// keeps the whole path, and calls none of the package's code.
+import springboard { Area, Grid, Layout, Place, Point, Rect, Slot, Timing }
+
+// An edge holds the way that it turns pages, and `in_folder` a position in the open folder.
+pub type Spot = center(Slot) | rim(Slot) | edge(Int) | in_folder(Size) | nothing
+
+pub data Sample { point: Point, time: Duration, spot: Spot }
+
+pub fn rects(grid: Grid) -> List<Rect> {
+  var found = List<Rect>()
+  (width, height) = (grid.slot_width, grid.slot_height)
+  for row in 0..grid.rows {
+    for column in 0..grid.columns {
+      found.push(Rect {
+        left: grid.left + column * width,
+        top: grid.top + row * height,
+        width,
+        height,
+      })
+    }
+  }
+
+  found
+}
+
+pub fn area_rects(layout: Layout, area: Area) -> List<Rect> {
+  match area {
+    :page(_) => rects(layout.page)
+    :dock => layout.dock.map(grid => rects(grid)) else []
+  }
+}
+
+pub fn rect_at(layout: Layout, place: Place) -> Rect {
+  match place.in_folder {
+    some(index) => rects(layout.folder)[index]
+    none => area_rects(layout, place.slot.area)[place.slot.index]
+  }
+}
+
+pub fn middle(rect: Rect) -> Point {
+  Point { x: rect.left + rect.width / 2, y: rect.top + rect.height / 2 }
+}
+
+pub fn covers(rect: Rect, point: Point) -> Bool {
+  0 <= point.x - rect.left < rect.width and 0 <= point.y - rect.top < rect.height
+}
+
+pub fn slot_under(layout: Layout, page: Size, point: Point) -> Slot? {
+  for area in [Area.dock, :page(page)] {
+    if area_rects(layout, area).find_where(rect => covers(rect, point)) is some(index) {
+      return Slot { area, index }
+    }
+  }
+
+  none
+}
+
+// From front to back, there's an open folder, the dock, the centers, the edges and the rims.
+pub fn spot_at(layout: Layout, page: Size, is_folder_open: Bool, point: Point) -> Spot {
+  if is_folder_open and rects(layout.folder).find_where(rect => covers(rect, point)) is some(at) {
+    return :in_folder(at)
+  }
+
+  under = slot_under(layout, page, point)
+  if under is some(slot) {
+    rect = rect_at(layout, Place { slot })
+    is_central = (point.x - middle(rect).x).abs() <= rect.width * layout.center_percent / 100 / 2
+      and (point.y - middle(rect).y).abs() <= rect.height * layout.center_percent / 100 / 2
+    if is_central { return :center(slot) }
+    if slot.area is :dock { return :rim(slot) }
+  }
+
+  slots = rects(layout.page)
+  if slots.any(rect => 0 <= point.y - rect.top < rect.height) {
+    if slots.all(rect => point.x - layout.edge_width < rect.left) { return :edge(-1) }
+    if slots.all(rect => point.x + layout.edge_width >= rect.left + rect.width) { return :edge(1) }
+  }
+
+  if under is some(slot) { :rim(slot) } else { :nothing }
+}
+
+// The sample at which the pointer came to the spot that it's over now.
+pub fn arrival(path: [Sample]) -> Size {
+  spot = path[path.size - 1].spot
+  (path.find_last_where(sample => sample.spot != spot) else -1) + 1
+}
+
+// The slot in whose center the pointer has stayed since it was slow there for the whole delay.
+pub fn paused_over(path: [Sample], now: Duration, timing: Timing) -> Slot? {
+  :center(slot) = path[path.size - 1].spot else return none
+  for first in arrival(path)..path.size {
+    end = path[first].time + timing.group_delay
+    var is_slow = true
+    for later in first + 1..path.size {
+      if path[later].time < end and is_fast(path, later, timing) { is_slow = false }
+    }
+
+    if is_slow and end <= now { return slot }
+  }
+
+  none
+}
+
+// Where the pointer spent any time in the 100 ms before a sample, oldest first.
+pub fn recent_points(path: [Sample], at: Int) -> List<Point> {
+  var points = List<Point>()
+  for earlier in 0..at {
+    left_at = path[earlier + 1].time
+    has_stayed = earlier == 0 or left_at > path[earlier].time
+    if has_stayed and left_at > path[at].time - 100ms { points.push(path[earlier].point) }
+  }
+
+  points
+}
+
+pub fn is_fast(path: [Sample], at: Int, timing: Timing) -> Bool {
+  recent_points(path, at)
+    .any(point => squared(point, path[at].point) * 100 > timing.pause_speed.pow(2))
+}
+
+pub fn squared(a: Point, b: Point) -> Int { (a.x - b.x).pow(2) + (a.y - b.y).pow(2) }
