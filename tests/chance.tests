@@ -3,12 +3,13 @@ import random { Rng }
 import springboard { Arrangement, Folder, Grid, Item, Layout, Point, Scene, Timing }
 import ./model_pointer { area_rects, middle, rects }
 
-// The dock is missing, below the page or beside it. A folder opens anywhere near the page.
+// The dock is missing, beside the page, over it or below it. A folder opens anywhere near the page.
 pub fn any_layout(edit rng: Rng) -> Layout {
   page = any_grid(edit rng, Point(rng.between(-300, 300), rng.between(-300, 300)), 4, 3)
-  dock: Grid? = match rng.below(5) {
+  dock: Grid? = match rng.below(6) {
     0 => none
     1 => any_grid(edit rng, Point(page.left + page.columns * page.slot_width, page.top), 1, 3)
+    2 => any_grid(edit rng, Point(page.left + 30, page.top + 30), 2, 1)
     else => any_grid(edit rng, Point(page.left - 9, page.top + page.rows * page.slot_height), 3, 1)
   }
 
@@ -112,12 +113,13 @@ pub fn next_point(edit rng: Rng, from: Point, layout: Layout, timing: Timing) ->
 }
 
 // The time until the next event. Some of these just reach a delay or the 100 ms over which speed is
-// measured, and some just miss it.
+// measured, and some just miss it. A few events are simultaneous, or out of order.
 pub fn next_delay(edit rng: Rng, timing: Timing) -> Duration {
   delays = [timing.group_delay, timing.push_delay, timing.turn_delay, 100ms]
-  match rng.below(5) {
-    0 | 1 => rng.between(1, 40) * 1ms
-    2 => delays[rng.below(delays.size)] - rng.below(2) * 1us
+  match rng.below(10) {
+    0 => rng.below(2) * -30ms
+    1..=3 => rng.between(1, 40) * 1ms
+    4 | 5 => delays[rng.below(delays.size)] - rng.below(2) * 1us
     else => rng.between(1, 900) * 1ms
   }
 }

@@ -1,5 +1,5 @@
 // Slow, plain versions of the rules, which call none of the package's code.
-import springboard { Arrangement, Folder, Item, Place }
+import springboard { Area, Arrangement, Folder, Item, Place, Slot }
 
 // Stands for the held item.
 pub const marker = Item.icon("held")
@@ -8,6 +8,13 @@ pub fn icons_in(item: Item) -> List<Text> {
   match item {
     :icon(icon) => [icon]
     :folder(folder) => folder.icons
+  }
+}
+
+pub fn items_in(arrangement: Arrangement, area: Area) -> List<Item> {
+  match area {
+    :page(number) => arrangement.pages.get(number) else []
+    :dock => arrangement.dock
   }
 }
 
@@ -60,4 +67,31 @@ pub fn marked(start: Arrangement, held: Item, place: Place, page_size: Int) -> A
 
   if after.pages[start.pages.size].is_empty() { _ = after.pages.pop() }
   after
+}
+
+// Leaves out a page that was emptied, unless it's the only one.
+pub fn tidied(after: Arrangement, start: Arrangement) -> Arrangement {
+  var pages = List<List<Item>>()
+  for number, page in after.pages {
+    if after.pages.size == 1 or not page.is_empty() or start.pages[number].is_empty() {
+      pages.push(page)
+    }
+  }
+
+  Arrangement { ..after, pages }
+}
+
+// Searches every slot and folder for an item.
+pub fn place_of(arrangement: Arrangement, wanted: Item) -> Place {
+  for area in List.filled_by(arrangement.pages.size, page => Area.page(page)) + [Area.dock] {
+    for index, item in items_in(arrangement, area) {
+      slot = Slot { area, index }
+      if item == wanted { return Place { slot } }
+      if wanted is :icon(icon) and icons_in(item).find(icon) is some(position) {
+        return Place { slot, in_folder: position }
+      }
+    }
+  }
+
+  panic("the item is lost")
 }

@@ -5,6 +5,10 @@ import springboard { Area, Grid, Layout, Place, Point, Rect, Slot, Timing }
 // An edge holds the way that it turns pages, and `in_folder` a position in the open folder.
 pub type Spot = center(Slot) | rim(Slot) | edge(Int) | in_folder(Size) | nothing
 
+pub fn slot_of(spot: Spot) -> Slot? {
+  if spot is :center(slot) | :rim(slot) { slot } else { none }
+}
+
 pub data Sample { point: Point, time: Duration, spot: Spot }
 
 pub fn rects(grid: Grid) -> List<Rect> {
@@ -102,8 +106,39 @@ pub fn paused_over(path: [Sample], now: Duration, timing: Timing) -> Slot? {
   none
 }
 
+// The slot on whose rim the pointer has been slow, and come no closer, for the whole delay.
+pub fn paused_on_rim(path: [Sample], now: Duration, timing: Timing, layout: Layout) -> Slot? {
+  :rim(slot) = path[path.size - 1].spot else return none
+  center = middle(rect_at(layout, Place { slot }))
+  for at in arrival(path)..path.size {
+    is_closest = path[arrival(path)..at].all(
+      earlier => squared(path[at].point, center) < squared(earlier.point, center)
+    )
+    if now < path[at].time + timing.push_delay and (is_closest or is_fast(path, at, timing)) {
+      return none
+    }
+  }
+
+  slot
+}
+
+// The slot that a fast pointer is leaving by its rim, or else the one that it has just left.
+pub fn swept_past(path: [Sample], timing: Timing, layout: Layout) -> Slot? {
+  at = path.size - 1
+  if not is_fast(path, at, timing) { return none }
+  if path[at].spot is :rim(slot) {
+    // The center is behind the pointer if it's less than a right angle from the way that it came.
+    (from, to) = (recent_points(path, at)[0], path[at].point)
+    center = middle(rect_at(layout, Place { slot }))
+    if squared(from, to) + squared(to, center) > squared(from, center) { return slot }
+  }
+
+  left = slot_of(path[at - 1].spot)
+  if left == slot_of(path[at].spot) { none } else { left }
+}
+
 // Where the pointer spent any time in the 100 ms before a sample, oldest first.
-pub fn recent_points(path: [Sample], at: Int) -> List<Point> {
+fn recent_points(path: [Sample], at: Int) -> List<Point> {
   var points = List<Point>()
   for earlier in 0..at {
     left_at = path[earlier + 1].time
@@ -114,9 +149,9 @@ pub fn recent_points(path: [Sample], at: Int) -> List<Point> {
   points
 }
 
-pub fn is_fast(path: [Sample], at: Int, timing: Timing) -> Bool {
+fn is_fast(path: [Sample], at: Int, timing: Timing) -> Bool {
   recent_points(path, at)
     .any(point => squared(point, path[at].point) * 100 > timing.pause_speed.pow(2))
 }
 
-pub fn squared(a: Point, b: Point) -> Int { (a.x - b.x).pow(2) + (a.y - b.y).pow(2) }
+fn squared(a: Point, b: Point) -> Int { (a.x - b.x).pow(2) + (a.y - b.y).pow(2) }

@@ -1,12 +1,13 @@
 // Random drags over crowded boards of any shape, which are compared with the model after every
 // event.
 import random { Rng }
-import springboard { Area, Arrangement, Board, Item, Layout, Outcome, Place, Point, Rect, Timing }
+import springboard { Arrangement, Board, Drop, Item, Layout, Outcome, Point, Timing }
 import ../core/notation { in_dock, on_page, phone }
 import ./chance { any_layout, any_timing, crowded, next_delay, next_point, to_grab }
 import ./finger { drawn }
-import ./model { all_icons, all_items, icons_in, marked, marker, replaced, without }
-import ./model_pointer { Sample, area_rects, paused_over, rects, spot_at }
+import ./model { all_icons, all_items, icons_in, without }
+import ./model_drag { ModelDrag, Screen }
+import ./model_pointer { area_rects, rects }
 
 test "random drags keep every rule" (seed: u32) { _ = play(seed) }
 
@@ -25,156 +26,84 @@ fn play(seed: Int) -> List<Outcome> {
     _ = board.show_page(rng.below(4))
     tapped = if rng.chance(0.7) { on_page(board.page(), rng.below(6)) } else { in_dock(0) }
     _ = board.open_folder(tapped.slot)
-    point = to_grab(edit rng, board.scene(), layout)
-    if not board.grab(point, 0s) { continue }
-    if wander(edit board, timing, point, edit rng) is some(outcome) { outcomes.push(outcome) }
+    if wander(edit board, timing, edit rng) is some(outcome) { outcomes.push(outcome) }
   }
 
   outcomes
 }
 
-// Finishes a drag. Its twin gets the same events with extra ticks, which must make no difference.
-fn wander(edit board: Board, timing: Timing, from: Point, edit rng: Rng) -> Outcome? {
-  start = board.arrangement
-  var twin = copy board, point = from, now = 0s
-  var path: List<Sample> = [Sample { point, time: now, spot: :nothing }]
+// Makes one drag. Its twin gets the same events with extra ticks, which must make no difference.
+fn wander(edit board: Board, timing: Timing, edit rng: Rng) -> Outcome? {
+  (layout, start) = (board.layout, board.arrangement)
+  before = Screen {
+    layout,
+    shown: start,
+    page: board.page(),
+    open_folder: board.scene().open_folder?.slot,
+  }
+
+  var point = to_grab(edit rng, before.scene(), layout), now = rng.between(-9, 9) * 1s
+  grabbed = before.grab(timing, point, now)
+  expect board.grab(point, now) == (grabbed is not none)
+  var model = try grabbed, twin = copy board
+  check_drawing(board, model)
   for _ in 0..rng.below(25) {
     delay = next_delay(edit rng, timing)
     for part in 1..4 { twin.tick(now + delay * part / 4) }
     now += delay
-    next = next_point(edit rng, point, board.layout, timing)
-    board.move_to(next, now)
-    twin.move_to(next, now)
-    if next != point {
-      spot = spot_at(board.layout, board.page(), board.scene().open_folder is not none, next)
-      path.push(Sample { point: next, time: now, spot })
-    }
-
-    point = next
-
+    point = next_point(edit rng, point, layout, timing)
+    board.move_to(point, now)
+    twin.move_to(point, now)
+    model.move_to(point, now)
     expect twin.scene() == board.scene() and board.arrangement == start
-    check_drawing(board)
-    check_pause(board, timing, path, now)
+    check_drawing(board, model)
   }
 
-  if rng.chance(0.9) { return check_drop(edit board, point, now) }
-  board.cancel()
-  expect drawn(board) == start
-  none
+  if rng.chance(0.1) {
+    board.cancel()
+    expect board.scene() == before.scene() and drawn(board) == start
+    return none
+  }
+
+  // The drop may be the first news of a wait, or of a move.
+  if rng.chance(0.5) { now += next_delay(edit rng, timing) }
+  if rng.chance(0.3) { point = next_point(edit rng, point, layout, timing) }
+  check_drop(edit board, edit model, point, now)
 }
 
-fn check_capacities(arrangement: Arrangement, layout: Layout) {
-  expect arrangement.pages.all(page => page.size <= rects(layout.page).size)
-  expect arrangement.dock.size <= area_rects(layout, :dock).size
-  expect all_items(arrangement)
-    .all(item => item is :icon(_) or 2 <= icons_in(item).size <= rects(layout.folder).size)
-}
-
-// What's drawn depends only on where the gap is now, and not on where it has been.
-fn check_drawing(board: Board) {
+// This and check_drop also test the spec's rules directly, in case the model shares a mistake.
+fn check_drawing(board: Board, model: ModelDrag) {
   (scene, shown, start) = (board.scene(), drawn(board), board.arrangement)
-  held = scene.held else panic("nothing is held")
-  check_capacities(shown, board.layout)
-  if scene.open_folder is not none {
-    expect all_icons(shown) == all_icons(start)
-    expect without(shown, held.item) == without(start, held.item)
-    return
-  }
+  screen = model.screen()
+  expect scene == model.scene() and board.page() == scene.page
+  for page in 0..=scene.page_count { expect board.page_tiles(page) == screen.tiles(:page(page)) }
 
-  expect (all_icons(shown) + icons_in(held.item)).sorted() == all_icons(start)
-  page_size = rects(board.layout.page).size
-  var expected = match held.gap {
-    some(gap) => replaced(
-      marked(start, held.item, place_of(board.layout, gap, scene.page), page_size),
-      marker,
-      [],
-    )
-    none => without(start, held.item)
-  }
-
-  if scene.page == expected.pages.size { expected.pages.push([]) }
-  expect shown == expected
-  expect (scene.tiles + scene.dock).all(tile => tile.rect != held.gap)
-}
-
-fn place_of(layout: Layout, rect: Rect, page: Size) -> Place {
-  if area_rects(layout, :dock).find(rect) is some(index) { return in_dock(index) }
-  on_page(page, rects(layout.page).find(rect) else panic("no slot is there"))
-}
-
-// There's a folder preview exactly when an icon has paused over something with room for it.
-fn check_pause(board: Board, timing: Timing, path: [Sample], now: Duration) {
-  scene = board.scene()
-  can_group = scene.open_folder is none and scene.held?.item is some(:icon(_))
-  tiles = scene.tiles + scene.dock
-  target = tiles.first_where(
-    tile => can_group
-      and icons_in(tile.item).size < rects(board.layout.folder).size
-      and paused_over(path, now, timing) == tile.place.slot
-  )
-  expect scene.folder_preview?.rect == target?.rect
-}
-
-fn check_drop(edit board: Board, point: Point, now: Duration) -> Outcome {
-  (scene, start) = (board.scene(), board.arrangement)
   held = scene.held?.item else panic("nothing is held")
+  undrawn: List<Text> = if scene.open_folder is none { icons_in(held) } else { [] }
+  expect (all_icons(shown) + undrawn).sorted() == all_icons(start)
+  check_the_rest(shown, start, held, board.layout)
+}
+
+fn check_drop(edit board: Board, edit model: ModelDrag, point: Point, now: Duration) -> Outcome {
+  start = board.arrangement
+  held = board.scene().held?.item else panic("nothing is held")
+  (expected, screen) = model.drop(point, now)
   dropped = board.drop(point, now) else panic("nothing was dropped")
+  expect dropped == expected and board.scene() == screen.scene()
+
   after = dropped.arrangement
-  check_capacities(after, board.layout)
-  expect all_icons(after) == all_icons(start) and after.item_at(dropped.place) == held
   expect board.arrangement == after and drawn(board) == after
+  expect all_icons(after) == all_icons(start) and after.item_at(dropped.place) == held
   if dropped.outcome is :returned { expect after == start }
-
-  if scene.folder_preview is some(preview) {
-    tiles = scene.tiles + scene.dock
-    target =
-      tiles.first_where(tile => tile.rect == preview.rect) else panic("a preview over nothing")
-    grouped = replaced(without(start, held), target.item, [:folder(preview.folder)])
-    expect after == tidied(grouped, start)
-  } else if dropped.place.in_folder is none {
-    expect after == tidied(
-      replaced(
-        marked(
-          start,
-          held,
-          landing(scene.page, dropped.place, dropped.outcome),
-          rects(board.layout.page).size,
-        ),
-        marker,
-        [held],
-      ),
-      start,
-    )
-  } else {
-    // Without a preview, an icon can only land in the folder that it was in.
-    expect without(after, held) == without(start, held)
-      and folder_sizes(after) == folder_sizes(start)
-  }
-
+  check_the_rest(after, start, held, board.layout)
   dropped.outcome
 }
 
-// An inserted item lands in the dock, or on the page that was showing.
-fn landing(page: Size, place: Place, outcome: Outcome) -> Place {
-  if outcome is :returned or place.slot.area is :dock {
-    place
-  } else {
-    on_page(page, place.slot.index)
-  }
-}
-
-fn folder_sizes(arrangement: Arrangement) -> List<Int> {
-  all_items(arrangement).map(item => Int(icons_in(item).size))
-}
-
-// Leaves out a page that was emptied, unless it's the only one.
-fn tidied(after: Arrangement, start: Arrangement) -> Arrangement {
-  var pages = List<List<Item>>()
-  for number, page in after.pages {
-    if after.pages.size == 1 or not page.is_empty() or start.pages[number].is_empty() {
-      pages.push(page)
-    }
-  }
-
-  Arrangement { ..after, pages }
+// Everything fits, and the items that aren't held keep their order and their folders.
+fn check_the_rest(after: Arrangement, start: Arrangement, held: Item, layout: Layout) {
+  expect after.pages.all(page => page.size <= rects(layout.page).size)
+  expect after.dock.size <= area_rects(layout, :dock).size
+  expect all_items(after)
+    .all(item => item is :icon(_) or 2 <= icons_in(item).size <= rects(layout.folder).size)
+  expect all_items(without(after, held)) == all_items(without(start, held))
 }
