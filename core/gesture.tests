@@ -53,6 +53,23 @@ test "the wait on a rim starts when the pointer stops creeping inward" {
   expect gesture.paused_rim() == second and gesture.paused_center() is none
 }
 
+test "a finger that trembles on a rim, and comes no closer, is pausing there" {
+  var gesture = start()
+  for step in 0..=31 { _ = gesture.go(110 - step % 2, step * 10ms) }
+  expect gesture.paused_rim() == second
+}
+
+test "how close the pointer came on one rim doesn't count on the next" {
+  var gesture = start()
+  _ = gesture.go(81, 0s)
+  _ = gesture.go(100, 100ms)
+  _ = gesture.go(101, 250ms)
+  gesture.wait_until(449ms)
+  expect gesture.paused_rim() is none
+  gesture.wait_until(450ms)
+  expect gesture.paused_rim() == second
+}
+
 test "turns come due steadily at an edge, even if the pointer moves there" {
   (x, direction) = each((-50, -1), (300, 1))
   var gesture = start()

@@ -40,6 +40,16 @@ test "an icon that leaves a folder and lands nowhere goes back to its old positi
   expect finger.drop().arrangement == arranged("Work:x+a b")
 }
 
+test "an icon that a full dock refuses goes back to its old position in a folder there" {
+  var finger = Finger("/ x+a b")
+  expect finger.board.open_folder(in_dock(0).slot)
+  finger.grab(folder_center(0))
+  finger.jump(folder_center(1))
+  finger.jump(dock_center(1))
+  dropped = finger.drop()
+  expect dropped.outcome == :returned and dropped.arrangement == arranged("/ x+a b")
+}
+
 test "one drag can dissolve a folder and make another" {
   var finger = holding_from_folder("Work:x+a b c")
   finger.slide(center(2))
