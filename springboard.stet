@@ -65,6 +65,13 @@ pub type Board {
   // Only a drop changes the arrangement.
   claim every method except [drop] { @arrangement == old @arrangement }
 
+  // Nor does anything else in a drag change the page or the folder that a cancel goes back to.
+  claim every method except [drop, show_page, open_folder, close_folder] { @view == old @view }
+
+  // Every drag goes by the layout and the timing that the caller gave.
+  claim every method { @layout == old @layout and @timing == old @timing }
+  claim if @drag is some(drag) { drag.layout == @layout and drag.gesture.timing == @timing }
+
   claim @view.page < @arrangement.pages.size
   claim if @drag is some(drag) {
     drag.preview.start == @arrangement
@@ -79,7 +86,7 @@ pub fn Board.new(layout: Layout, take arrangement: Arrangement, timing: Timing =
 
   claim succeeds == (given.fits(layout.capacity()) and every icon: Icon { given.copies(icon) <= 1 })
   claim if succeeds {
-    result.layout == layout and result.arrangement.dock == given.dock
+    result.layout == layout and result.timing == timing and result.arrangement.dock == given.dock
   }
 
   claim if succeeds {
@@ -145,6 +152,11 @@ pub fn Board.drop(edit self, point: Point, time: Duration) -> Drop? {
   claim (result is not none) == (old self).is_dragging()
   claim @arrangement == if result is some(dropped) { dropped.arrangement } else { old @arrangement }
 
+  // An item that has returned is where it was picked up, and nothing has changed.
+  claim if old @drag is some(before) and result is some(dropped) and dropped.outcome is :returned {
+    dropped.place == before.preview.origin and @arrangement == old @arrangement
+  }
+
   // Without a pause over a center, nothing is grouped.
   claim if old @drag is some(before) and not before.gesture.has_paused_by(time) {
     @arrangement.groups_nothing_new(old @arrangement)
@@ -160,7 +172,11 @@ pub fn Board.drop(edit self, point: Point, time: Duration) -> Drop? {
 }
 
 // Ends any drag, and puts everything back as it was before the grab.
-pub fn Board.cancel(edit self) { @drag = none }
+pub fn Board.cancel(edit self) {
+  claim not @is_dragging()
+
+  @drag = none
+}
 
 // Everything that's on the screen now.
 pub fn Board.scene(self) -> Scene {

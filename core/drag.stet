@@ -8,7 +8,7 @@ import ./preview { Offer, Preview, lift }
 pub data View { page: Size = 0, open_folder: Slot? = none }
 
 pub type Drag {
-  layout: Layout,
+  pub readonly layout: Layout,
   grabbed_at: Point,
   pub readonly view: View,
   pub readonly gesture: Gesture,
@@ -16,6 +16,13 @@ pub type Drag {
 }
   claim every method {
     @preview.start == old @preview.start and @preview.capacity == old @preview.capacity
+  }
+
+  claim every method {
+    @preview.origin == old @preview.origin and @preview.held == old @preview.held
+  }
+  claim every method {
+    @layout == old @layout and @gesture.timing == old @gesture.timing
   }
 
   // A folder is only open while the held icon is one of its own.
@@ -133,6 +140,10 @@ pub fn Drag.finish(edit self) -> Drop {
   claim if (old @gesture).paused_center() is none and not (old @preview).is_grouping() {
     result.arrangement.groups_nothing_new(@preview.start)
       and result.outcome is :returned | :inserted
+  }
+
+  claim if result.outcome is :returned and not @preview.start.pages.is_empty() {
+    result.place == @preview.origin and result.arrangement == @preview.start
   }
 
   claim @view.page < result.arrangement.pages.size

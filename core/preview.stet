@@ -14,6 +14,8 @@ pub type Preview {
   // This has the held item in the gap.
   pub readonly shown: Arrangement,
 }
+  claim @start.item_at(@origin) == @held
+
   // What's shown depends on where the gap is, and not on where it has been.
   claim if @gap == @origin {
     @shown == @start
