@@ -9,6 +9,7 @@ import ./core/arrangement as arrangements
 import ./core/drag as drags { Drag, View }
 import ./core/gesture
 import ./core/layout as layouts
+import ./core/order { keeps_the_rest }
 import ./core/scene as scenes
 
 // What is arranged.
@@ -72,6 +73,11 @@ pub type Board {
   claim every method { @layout == old @layout and @timing == old @timing }
   claim if @drag is some(drag) { drag.layout == @layout and drag.gesture.timing == @timing }
 
+  // The item that was picked up is the one that's held, until it's let go.
+  claim every method except [drop, cancel] {
+    if old @drag is some(before) { @drag?.preview.origin == before.preview.origin }
+  }
+
   claim @view.page < @arrangement.pages.size
   claim if @drag is some(drag) {
     drag.preview.start == @arrangement
@@ -132,6 +138,9 @@ pub fn Board.close_folder(edit self) -> Bool {
 
 // Picks up the item under the point. Returns false if there's none, or if one is already held.
 pub fn Board.grab(edit self, point: Point, time: Duration) -> Bool {
+  claim result == (not (old self).is_dragging() and (old self).place_at(point) is not none)
+  claim if result { @drag?.preview.origin == (old self).place_at(point) }
+
   if @is_dragging() { return false }
   @drag = drags.begin(@arrangement, @view, @layout, @timing, point, time)
   @is_dragging()
@@ -151,6 +160,12 @@ pub fn Board.tick(edit self, time: Duration) {
 pub fn Board.drop(edit self, point: Point, time: Duration) -> Drop? {
   claim (result is not none) == (old self).is_dragging()
   claim @arrangement == if result is some(dropped) { dropped.arrangement } else { old @arrangement }
+
+  // The held item is at the drop's place, and every other icon keeps its order and its folder.
+  claim if old @drag is some(before) and result is some(dropped) {
+    @arrangement.item_at(dropped.place) == before.preview.held
+      and keeps_the_rest(@arrangement, old @arrangement, before.preview.held)
+  }
 
   // An item that has returned is where it was picked up, and nothing has changed.
   claim if old @drag is some(before) and result is some(dropped) and dropped.outcome is :returned {

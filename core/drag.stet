@@ -2,6 +2,7 @@
 import ./arrangement { Area, Arrangement, Place, Slot }
 import ./gesture { Gesture, Timing }
 import ./layout { Layout, Point, Rect, rect_of, slot_at, zone_at }
+import ./order { keeps_the_rest }
 import ./preview { Offer, Preview, lift }
 
 // The part of an arrangement that's on the screen.
@@ -137,6 +138,8 @@ pub fn Drag.offer(self) -> Offer? { @preview.offer_at(try @gesture.paused_center
 // Drops the item where the pointer is.
 pub fn Drag.finish(edit self) -> Drop {
   claim result.arrangement.is_rearranged(@preview.start, @preview.capacity)
+  claim keeps_the_rest(result.arrangement, @preview.start, @preview.held)
+  claim result.arrangement.item_at(result.place) == @preview.held
   claim if (old @gesture).paused_center() is none and not (old @preview).is_grouping() {
     result.arrangement.groups_nothing_new(@preview.start)
       and result.outcome is :returned | :inserted
@@ -153,12 +156,14 @@ pub fn Drag.finish(edit self) -> Drop {
 
   // A page that the item left empty is removed, and the later ones move up.
   if @preview.origin.slot.area is :page(source) and arrangement.pages[source].is_empty() {
+    proof order.empty_page(arrangement.pages, source, @preview.held)
     _ = arrangement.pages.remove(source)
     if place.slot.area is :page(number) and number > source { place.slot.area = :page(number - 1) }
     if @view.page > source { @view.page -= 1 }
   }
 
   if arrangement.pages.is_empty() { arrangement.pages.push([]) }
+  proof order.empty_page([[]], 0, @preview.held)
   @view.page = min(@view.page, arrangement.pages.size - 1)
   Drop { outcome, place, arrangement }
 }

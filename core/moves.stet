@@ -3,6 +3,7 @@ import ./arrangement {
   Area, Arrangement, Capacity, Icon, Item, Place, Slot, as_folder, copies_on_pages, filed_on_pages,
   pages_fit,
 }
+import ./order { keeps_the_rest, rest_in, rest_of, rest_on_pages }
 
 // Returns the arrangement in which the item at `from` has moved to `to`, or none if there's no such
 // item or it can't go there. `to` is where it ends up, once the hole that it left has closed.
@@ -10,6 +11,9 @@ import ./arrangement {
 pub fn moved(before: Arrangement, from: Place, to: Place, capacity: Capacity) -> Arrangement? {
   claim if result is some(after) { after.is_rearranged(before, capacity) }
   claim if result is some(after) and not is_grouping(from, to) { after.groups_nothing_new(before) }
+  claim if result is some(after) and before.item_at(from) is some(held) {
+    keeps_the_rest(after, before, held) and after.item_at(to) == held
+  }
 
   var after = before
   if from.slot == to.slot and from.in_folder is some(old_index) and to.in_folder is some(index) {
@@ -39,6 +43,8 @@ fn items_to_edit(arrangement: Arrangement, area: Area) -> edit List<Item> {
 }
 
 fn take_out(edit arrangement: Arrangement, from: Place) -> Item? {
+  claim result == (old arrangement).item_at(from)
+  claim if result is some(item) { keeps_the_rest(arrangement, old arrangement, item) }
   claim if result is some(item) {
     every icon: Icon {
       arrangement.filed(icon) + item.filed(icon) <= (old arrangement).filed(icon)
@@ -59,15 +65,31 @@ fn take_out(edit arrangement: Arrangement, from: Place) -> Item? {
 
   if arrangement.get(from.slot) is none { return none }
   edit items = items_to_edit(edit arrangement, from.slot.area)
-  index = from.in_folder else return items.remove(from.slot.index)
+  index = from.in_folder else {
+    item = items.remove(from.slot.index)
+    proof order.slot_emptied(arrangement, old arrangement, from.slot, item)
+    return item
+  }
+
   :folder(folder) = items[from.slot.index] else return none
   icon = try folder.icons.get(index)
+  proof order.icon_left(folder, index)
   items[from.slot.index] = folder.without(index)
+  proof order.slot_changed(arrangement, old arrangement, from.slot, :icon(icon))
   :icon(icon)
 }
 
 // This and the next two functions return false if the move isn't possible.
 fn reorder_folder(edit arrangement: Arrangement, slot: Slot, from: Size, to: Size) -> Bool {
+  claim if (old arrangement).item_at(Place { slot, in_folder: from }) is some(held) {
+    keeps_the_rest(arrangement, old arrangement, held)
+  }
+
+  claim if result {
+    arrangement.item_at(Place { slot, in_folder: to })
+      == (old arrangement).item_at(Place { slot, in_folder: from })
+  }
+
   claim every icon: Icon { arrangement.filed(icon) == (old arrangement).filed(icon) }
   claim every icon: Icon { arrangement.copies(icon) == (old arrangement).copies(icon) }
   claim every capacity: Capacity {
@@ -77,8 +99,16 @@ fn reorder_folder(edit arrangement: Arrangement, slot: Slot, from: Size, to: Siz
   if arrangement.get(slot) is none { return false }
   if edit items_to_edit(edit arrangement, slot.area)[slot.index] is :folder(folder)
       and max(from, to) < folder.icons.size {
+    proof order.icon_left(folder, from)
+    spec before = folder
+    spec held = Item.icon(folder.icons[from])
     icon = folder.icons.remove(from)
+    spec others = folder.icons
     folder.icons.insert(to, icon)
+    prove folder.icons.without(to) == others
+    prove every each: Icon { folder.icons.count_of(each) == before.icons.count_of(each) }
+    proof order.icon_left(folder, to)
+    proof order.slot_changed(arrangement, old arrangement, slot, held)
     return true
   }
 
@@ -92,6 +122,11 @@ fn put_in_folder(
   index: Size,
   capacity: Capacity,
 ) -> Bool {
+  claim keeps_the_rest(arrangement, old arrangement, item)
+  claim if result {
+    arrangement.item_at(Place { slot, in_folder: index }) == item
+  }
+
   claim if result {
     every icon: Icon {
       arrangement.copies(icon) == (old arrangement).copies(icon) + item.copies(icon)
@@ -106,7 +141,10 @@ fn put_in_folder(
   var folder = as_folder(target)
   if index > folder.icons.size or not can_group(item, target, capacity) { return false }
   folder.icons.insert(index, icon)
+  prove folder.icons.without(index) == as_folder(target).icons
+  proof order.icon_left(folder, index)
   target = :folder(folder)
+  proof order.slot_changed(arrangement, old arrangement, slot, item)
   true
 }
 
@@ -117,6 +155,8 @@ fn put_in_slot(
   to: Slot,
   capacity: Capacity,
 ) -> Bool {
+  claim keeps_the_rest(arrangement, old arrangement, old item)
+  claim if result { arrangement.get(to) == old item }
   claim if result {
     every icon: Icon {
       arrangement.filed(icon) == (old arrangement).filed(icon) + (old item).filed(icon)
@@ -142,6 +182,7 @@ fn put_in_slot(
     :dock => {
       if arrangement.dock.size >= capacity.dock { return false }
       arrangement.dock.insert(to.index, item)
+      proof order.slot_emptied(old arrangement, arrangement, to, old item)
     }
   }
 
@@ -156,6 +197,10 @@ fn insert_and_spill(
   index: Size,
   capacity: Capacity,
 ) {
+  proved require first_page <= pages.size and index < capacity.page
+  proved require first_page < pages.size or index == 0
+  claim pages.get(first_page)?.get(index) == old item
+  claim rest_on_pages(pages, old item) == rest_on_pages(old pages, old item)
   claim every icon: Icon {
     filed_on_pages(pages, icon) == filed_on_pages(old pages, icon) + (old item).filed(icon)
   }
@@ -170,6 +215,16 @@ fn insert_and_spill(
 
   var carried = item
   for number in first_page..pages.size {
+    invariant if number == first_page {
+      carried == old item
+    } else {
+      pages[first_page].get(index) == old item
+    }
+
+    invariant rest_on_pages(pages[..number], old item)
+        + rest_of(carried, old item)
+        + rest_on_pages(pages[number..], old item)
+      == rest_on_pages(old pages, old item)
     invariant every icon: Icon {
       filed_on_pages(pages, icon) + carried.filed(icon)
         == filed_on_pages(old pages, icon) + (old item).filed(icon)
@@ -184,13 +239,31 @@ fn insert_and_spill(
       pages_fit(pages, capacity) and carried.fits(capacity)
     }
 
+    spec before = pages
     edit page = pages[number]
     page.insert(if number == first_page { index } else { 0 }, carried)
+    proof order.item_inserted(
+      page,
+      before[number],
+      if number == first_page { index } else { 0 },
+      old item,
+    )
+    proof order.around_page(before[number..], 0, old item)
+    prove before[number..][1..] == before[number + 1..]
+    proof order.around_page(pages, number, old item)
+    prove pages[..number] == before[..number] and pages[number + 1..] == before[number + 1..]
+    prove rest_on_pages(pages, old item) == rest_on_pages(old pages, old item)
     if page.size <= capacity.page { return }
+    proof order.around_item(page, page.size - 1, old item)
     carried = page.remove(page.size - 1)
+    proof order.around_page(pages[..number + 1], number, old item)
+    prove pages[..number + 1][..number] == before[..number]
+      and pages[number + 1..] == before[number + 1..]
   }
 
   pages.push([carried])
+  proof order.around_page(pages, pages.size - 1, old item)
+  proof order.around_item(pages[pages.size - 1], 0, old item)
 }
 
 // Whether a move puts an icon inside anything but the folder that it's already in.

@@ -4,6 +4,7 @@
 // from the look before it. That's why spilled icons come back when the gap moves on.
 import ./arrangement { Area, Arrangement, Capacity, Folder, Item, Place, Slot, as_folder }
 import ./moves { can_group, moved }
+import ./order { keeps_the_rest }
 
 pub type Preview {
   pub readonly start: Arrangement,
@@ -23,6 +24,7 @@ pub type Preview {
     moved(@start, @origin, @gap, @capacity) == @shown
   }
   claim @shown.is_rearranged(@start, @capacity)
+  claim keeps_the_rest(@shown, @start, @held) and @shown.item_at(@gap) == @held
   claim @is_grouping() or @shown.groups_nothing_new(@start)
 
 pub spec fn Preview.is_grouping(self) -> Bool { moves.is_grouping(@origin, @gap) }
