@@ -9,6 +9,7 @@ import ./core/arrangement as arrangements
 import ./core/drag as drags { Drag, View }
 import ./core/gesture
 import ./core/layout as layouts
+import ./core/moves { can_group, is_grouping }
 import ./core/order { keeps_the_rest }
 import ./core/scene as scenes
 
@@ -78,11 +79,17 @@ pub type Board {
     if old @drag is some(before) { @drag?.preview.origin == before.preview.origin }
   }
 
+  // Nothing moves while the pointer stays in a center.
+  claim every method {
+    if old @drag is some(before) and @drag is some(drag) { drag.holds_still_since(before) }
+  }
+
   claim @view.page < @arrangement.pages.size
   claim if @drag is some(drag) {
     drag.preview.start == @arrangement
       and drag.preview.capacity == @layout.capacity()
       and not drag.preview.is_grouping()
+      and drag.is_in_step()
   }
 
 // Starts on the first page. An arrangement with no pages gets an empty one.
@@ -173,9 +180,31 @@ pub fn Board.drop(edit self, point: Point, time: Duration) -> Drop? {
   }
 
   // Without a pause over a center, nothing is grouped.
-  claim if old @drag is some(before) and not before.gesture.has_paused_by(time) {
+  claim if old @drag is some(before)
+      and not before.gesture.has_paused_by(time, @timing.group_delay) {
     @arrangement.groups_nothing_new(old @arrangement)
       and result?.outcome is some(:returned | :inserted)
+  }
+
+  // An icon only enters a folder after a pause, and then it's with the item that was paused over.
+  claim if old @drag is some(before) and result is some(dropped) {
+    if dropped.outcome is :made_folder | :joined_folder {
+      before.gesture.has_paused_by(time, @timing.group_delay)
+        and before.centered_item() is some(target)
+        and dropped.has_grouped(target, before.preview.held)
+    } else {
+      not is_grouping(before.preview.origin, dropped.place)
+    }
+  }
+
+  // A loose icon that's dropped where it paused is always grouped, if there's room.
+  claim if old @drag is some(before)
+      and before.gesture.has_paused_by(time, @timing.group_delay)
+      and point == before.gesture.trail.point
+      and before.preview.origin.in_folder is none
+      and before.centered_item() is some(target)
+      and can_group(before.preview.held, target, @layout.capacity()) {
+    result?.outcome is some(:made_folder | :joined_folder)
   }
 
   var drag = try @drag.take()

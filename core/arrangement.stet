@@ -218,6 +218,17 @@ pub spec fn Item.filed(self, icon: Icon) -> Int {
   if self is :folder(_) { @copies(icon) } else { 0 }
 }
 
+// This is a folder of the target's icons and then the held one. If the target was a folder, it has
+// kept its name.
+pub spec fn Item.is_joining(self, target: Item, held: Item) -> Bool {
+  :folder(folder) = self else return false
+  :icon(added) = held else return false
+  match target {
+    :icon(first) => folder.name == "" and folder.icons == [first, added]
+    :folder(before) => folder.name == before.name and folder.icons == before.icons + [added]
+  }
+}
+
 // It has exactly the icons that `before` had, and it fits if that did.
 pub spec fn Arrangement.is_rearranged(self, before: Arrangement, capacity: Capacity) -> Bool {
   (every icon: Icon { @copies(icon) == before.copies(icon) })

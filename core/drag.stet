@@ -1,7 +1,8 @@
 // One drag, from the grab to the drop. It applies what the gesture means to the preview.
-import ./arrangement { Area, Arrangement, Place, Slot }
+import ./arrangement { Area, Arrangement, Item, Place, Slot }
 import ./gesture { Gesture, Timing }
 import ./layout { Layout, Point, Rect, rect_of, slot_at, zone_at }
+import ./moves { can_group, is_grouping }
 import ./order { keeps_the_rest }
 import ./preview { Offer, Preview, lift }
 
@@ -31,10 +32,46 @@ pub type Drag {
     @preview.origin.slot == slot and @preview.origin.in_folder is not none
   }
 
+  claim every pub method except [finish] {
+    if (old self).is_in_step() { @is_in_step() and @holds_still_since(old self) }
+  }
+
   // Only the drop can put the icon into a folder.
   claim every method except [finish, settle] {
     if @preview.is_grouping() { (old @preview).is_grouping() }
   }
+
+// The gap is in step with the pointer, as it is after each event until the drop.
+pub spec fn Drag.is_in_step(self) -> Bool {
+  if @view.open_folder is not none { return @gesture.zone is :outside }
+  if @preview.gap != @preview.origin and @preview.gap.in_folder is not none { return false }
+  :center(slot) = @gesture.zone else return true
+  @preview.has_entered(slot.area)
+    and (@preview.offer_at(slot) is not none or @preview.is_pushed(slot))
+}
+
+// Nothing has moved, if the pointer is still in the center that it was in. So the item that's there
+// when a pause ends was there when it began.
+pub spec fn Drag.holds_still_since(self, before: Drag) -> Bool {
+  if @gesture.zone is :center(_) and @gesture.zone == before.gesture.zone {
+    identical(@preview, before.preview)
+  } else {
+    true
+  }
+}
+
+// The item that's shown in the slot whose center the pointer is in.
+pub spec fn Drag.centered_item(self) -> Item? {
+  :center(slot) = @gesture.zone else return none
+  if @preview.gap == Place { slot } { none } else { @preview.shown.get(slot) }
+}
+
+// The drop has put the held icon with this item, and its outcome says which kind that was.
+pub spec fn Drop.has_grouped(self, target: Item, held: Item) -> Bool {
+  @arrangement.get(@place.slot) is some(made)
+    and made.is_joining(target, held)
+    and @outcome == if target is :icon(_) { :made_folder } else { :joined_folder }
+}
 
 // An item has `returned` if it's back where it was picked up.
 pub type Outcome = returned | inserted | made_folder | joined_folder
@@ -84,7 +121,15 @@ fn Drag.last_page(self) -> Size {
 }
 
 pub fn Drag.move_to(edit self, point: Point, time: Duration) {
-  claim if @gesture.paused_center() is not none { (old @gesture).has_paused_by(time) }
+  claim if @gesture.paused_center() is not none {
+    (old @gesture).has_paused_by(time, @gesture.timing.group_delay)
+      and @gesture.zone == old @gesture.zone
+  }
+
+  claim if (old @gesture).has_paused_by(time, @gesture.timing.group_delay)
+      and point == old @gesture.trail.point {
+    @gesture.paused_center() is not none
+  }
 
   // The pointer was at its last point until now.
   @wait_until(time)
@@ -149,6 +194,26 @@ pub fn Drag.finish(edit self) -> Drop {
     result.place == @preview.origin and result.arrangement == @preview.start
   }
 
+  claim if not (old @preview).is_grouping() and result.outcome is :returned | :inserted {
+    not is_grouping(@preview.origin, result.place)
+  }
+
+  claim if (old self).is_in_step()
+      and @preview.start.fits(@preview.capacity)
+      and result.outcome is :made_folder | :joined_folder {
+    @gesture.paused_center() is not none
+      and (old self).centered_item() is some(target)
+      and result.has_grouped(target, @preview.held)
+  }
+
+  claim if @gesture.paused_center() is not none
+      and @preview.origin.in_folder is none
+      and (old self).centered_item() is some(target)
+      and can_group(@preview.held, target, @preview.capacity) {
+    result.outcome is :made_folder | :joined_folder
+  }
+
+  claim @gesture == old @gesture
   claim @view.page < result.arrangement.pages.size
 
   outcome = @settle()
@@ -170,6 +235,19 @@ pub fn Drag.finish(edit self) -> Drop {
 
 // Moves the gap to where the item lands.
 fn Drag.settle(edit self) -> Outcome {
+  claim if @preview.is_grouping() {
+    (old @preview).is_grouping() or result is :made_folder | :joined_folder
+  }
+
+  claim if (old self).is_in_step()
+      and @preview.start.fits(@preview.capacity)
+      and result is :made_folder | :joined_folder {
+    (old self).centered_item() is some(target)
+      and @preview.shown.get(@preview.gap.slot) is some(made)
+      and made.is_joining(target, @preview.held)
+      and (result is :made_folder) == (target is :icon(_))
+  }
+
   if @offer() is some(offer) {
     @preview.move_gap(offer.place)
     if offer.place == @preview.origin { return :returned }

@@ -98,7 +98,7 @@ pub fn Gesture.take_turns(edit self) -> Int {
   }
 }
 
-// Whether the pointer has waited out the delay in a center, if it stays there until the given time.
-pub spec fn Gesture.has_paused_by(self, time: Duration) -> Bool {
-  @zone is :center(_) and max(@now, time) - @since >= @timing.group_delay
+// Whether the pointer has waited out a delay in a center, if it stays there until the given time.
+pub spec fn Gesture.has_paused_by(self, time: Duration, delay: Duration) -> Bool {
+  @zone is :center(_) and max(@now, time) - @since >= delay
 }

@@ -15,6 +15,25 @@ pub fn moved(before: Arrangement, from: Place, to: Place, capacity: Capacity) ->
     keeps_the_rest(after, before, held) and after.item_at(to) == held
   }
 
+  // The other items in the area that it moves to make room for it.
+  claim if result is some(after) and to.in_folder is none {
+    every index, item in after.items(to.slot.area) {
+      settled = if index > to.slot.index { index - 1 } else { index }
+      index == to.slot.index
+        or is_inside(from, Slot { area: to.slot.area, index: settled })
+        or closed_up(before, from, to.slot.area, settled) == item
+    }
+  }
+
+  // An icon can always go last in another item that has room for it.
+  claim if before.item_at(from) is some(held)
+      and not is_inside(from, to.slot)
+      and closed_up(before, from, to.slot.area, to.slot.index) is some(target)
+      and can_group(held, target, capacity)
+      and to.in_folder == target.icons().size {
+    result is some(after) and after.get(to.slot) is some(made) and made.is_joining(target, held)
+  }
+
   var after = before
   if from.slot == to.slot and from.in_folder is some(old_index) and to.in_folder is some(index) {
     // Taking the icon out and putting it back would dissolve a folder of two, and lose its name.
@@ -44,6 +63,12 @@ fn items_to_edit(arrangement: Arrangement, area: Area) -> edit List<Item> {
 
 fn take_out(edit arrangement: Arrangement, from: Place) -> Item? {
   claim result == (old arrangement).item_at(from)
+  claim every slot: Slot {
+    if result is not none and not is_inside(from, slot) {
+      arrangement.get(slot) == closed_up(old arrangement, from, slot.area, slot.index)
+    }
+  }
+
   claim if result is some(item) { keeps_the_rest(arrangement, old arrangement, item) }
   claim if result is some(item) {
     every icon: Icon {
@@ -127,6 +152,12 @@ fn put_in_folder(
     arrangement.item_at(Place { slot, in_folder: index }) == item
   }
 
+  claim if (old arrangement).get(slot) is some(target)
+      and can_group(item, target, capacity)
+      and index == target.icons().size {
+    result and arrangement.get(slot) is some(made) and made.is_joining(target, item)
+  }
+
   claim if result {
     every icon: Icon {
       arrangement.copies(icon) == (old arrangement).copies(icon) + item.copies(icon)
@@ -157,6 +188,10 @@ fn put_in_slot(
 ) -> Bool {
   claim keeps_the_rest(arrangement, old arrangement, old item)
   claim if result { arrangement.get(to) == old item }
+  claim if result {
+    has_made_room(arrangement.items(to.area), (old arrangement).items(to.area), to.index)
+  }
+
   claim if result {
     every icon: Icon {
       arrangement.filed(icon) == (old arrangement).filed(icon) + (old item).filed(icon)
@@ -200,6 +235,7 @@ fn insert_and_spill(
   proved require first_page <= pages.size and index < capacity.page
   proved require first_page < pages.size or index == 0
   claim pages.get(first_page)?.get(index) == old item
+  claim has_made_room(pages[first_page], (old pages).get(first_page) else [], index)
   claim rest_on_pages(pages, old item) == rest_on_pages(old pages, old item)
   claim every icon: Icon {
     filed_on_pages(pages, icon) == filed_on_pages(old pages, icon) + (old item).filed(icon)
@@ -216,9 +252,10 @@ fn insert_and_spill(
   var carried = item
   for number in first_page..pages.size {
     invariant if number == first_page {
-      carried == old item
+      carried == old item and pages == old pages
     } else {
       pages[first_page].get(index) == old item
+        and has_made_room(pages[first_page], (old pages)[first_page], index)
     }
 
     invariant rest_on_pages(pages[..number], old item)
@@ -269,4 +306,22 @@ fn insert_and_spill(
 // Whether a move puts an icon inside anything but the folder that it's already in.
 pub spec fn is_grouping(from: Place, to: Place) -> Bool {
   to.in_folder is not none and (from.in_folder is none or from.slot != to.slot)
+}
+
+// Whether a place is inside the folder that a slot holds.
+pub spec fn is_inside(place: Place, slot: Slot) -> Bool {
+  place.in_folder is not none and place.slot == slot
+}
+
+// The item that's at an index once the hole that's left at `from` has closed.
+pub spec fn closed_up(before: Arrangement, from: Place, area: Area, index: Int) -> Item? {
+  has_moved_up = from.in_folder is none and from.slot.area == area and from.slot.index <= index
+  before.items(area).get(if has_moved_up { index + 1 } else { index })
+}
+
+// Apart from the one at `at`, each item is one of `before`'s, which has moved along if it's later.
+spec fn has_made_room(items: [Item], before: [Item], at: Int) -> Bool {
+  every index in 0..items.size {
+    index == at or before.get(if index > at { index - 1 } else { index }) == items[index]
+  }
 }

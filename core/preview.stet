@@ -3,7 +3,7 @@
 // Each look is one move away from the arrangement that the drag started with, and is never made
 // from the look before it. That's why spilled icons come back when the gap moves on.
 import ./arrangement { Area, Arrangement, Capacity, Folder, Item, Place, Slot, as_folder }
-import ./moves { can_group, moved }
+import ./moves { can_group, closed_up, is_inside, moved }
 import ./order { keeps_the_rest }
 
 pub type Preview {
@@ -29,6 +29,15 @@ pub type Preview {
 
 pub spec fn Preview.is_grouping(self) -> Bool { moves.is_grouping(@origin, @gap) }
 
+// The gap is at the origin, or in a slot of this area.
+pub spec fn Preview.has_entered(self, area: Area) -> Bool { @gap == @origin or @has_gap_in(area) }
+
+// The gap is as near to this slot as it can get.
+pub spec fn Preview.is_pushed(self, slot: Slot) -> Bool {
+  place = @gap_for(slot)
+  @gap == place or (place != @origin and moved(@start, @origin, place, @capacity) is none)
+}
+
 // A folder that the held icon could be dropped into, as it would be afterward.
 pub data Offer { place: Place, folder: Folder }
 
@@ -51,8 +60,16 @@ pub fn Preview.move_gap(edit self, place: Place) {
 
 // Opens the gap at a slot, or just after the area's last item if the slot is beyond that.
 pub fn Preview.push_aside(edit self, slot: Slot) {
+  claim @is_pushed(slot)
+  claim if (old self).is_pushed(slot) { identical(self, old self) }
+  claim @gap == old @gap or @has_gap_in(slot.area)
+
+  @move_gap(@gap_for(slot))
+}
+
+fn Preview.gap_for(self, slot: Slot) -> Place {
   others = @start.items(slot.area).size - if is_slot_of(@origin, slot.area) { 1 } else { 0 }
-  @move_gap(Place { slot: Slot { ..slot, index: min(slot.index, others) } })
+  Place { slot: Slot { ..slot, index: min(slot.index, others) } }
 }
 
 // Sends the gap back to the origin, unless it's in the area that the pointer is now over.
@@ -65,6 +82,23 @@ pub fn Preview.has_gap_in(self, area: Area) -> Bool { is_slot_of(@gap, area) }
 // What a drop onto the item that's shown in a slot would make. The slot has to be in the area that
 // was last entered, since a spill shifts the items on later pages.
 pub fn Preview.offer_at(self, slot: Slot) -> Offer? {
+  // The offer is the icon's own folder, or else a move that joins it to the item that's shown.
+  claim if @has_entered(slot.area) and result is some(offer) and offer.place != @origin {
+    moves.is_grouping(@origin, offer.place)
+      and @shown.get(slot) is some(target)
+      and Item.folder(offer.folder).is_joining(target, @held)
+      and moved(@start, @origin, offer.place, @capacity) is some(after)
+      and after.get(offer.place.slot) == :folder(offer.folder)
+  }
+
+  // A loose icon is offered anything else that has room for it.
+  claim if @origin.in_folder is none
+      and @gap != Place { slot }
+      and @shown.get(slot) is some(target)
+      and can_group(@held, target, @capacity) {
+    result is some(offer) and offer.place != @origin
+  }
+
   if @gap == Place { slot } { return none }
   target = try @shown.get(slot)
   is_after_gap = @has_gap_in(slot.area) and slot.index > @gap.slot.index
