@@ -79,9 +79,11 @@ pub type Board {
     if old @drag is some(before) { @drag?.preview.origin == before.preview.origin }
   }
 
-  // Nothing moves while the pointer stays in a center.
+  // While the pointer stays in a center, nothing moves, and only a fast move restarts its wait.
   claim every method {
-    if old @drag is some(before) and @drag is some(drag) { drag.holds_still_since(before) }
+    if old @drag is some(before) and @drag is some(drag) {
+      drag.holds_still_since(before) and drag.gesture.is_timed_from(before.gesture)
+    }
   }
 
   claim @view.page < @arrangement.pages.size
@@ -147,6 +149,9 @@ pub fn Board.close_folder(edit self) -> Bool {
 pub fn Board.grab(edit self, point: Point, time: Duration) -> Bool {
   claim result == (not (old self).is_dragging() and (old self).place_at(point) is not none)
   claim if result { @drag?.preview.origin == (old self).place_at(point) }
+  claim if result {
+    @drag?.gesture.zone is some(:outside) and @drag?.gesture.now == time
+  }
 
   if @is_dragging() { return false }
   @drag = drags.begin(@arrangement, @view, @layout, @timing, point, time)
@@ -155,11 +160,20 @@ pub fn Board.grab(edit self, point: Point, time: Duration) -> Bool {
 
 // Moves the held item, if there is one.
 pub fn Board.move_to(edit self, point: Point, time: Duration) {
+  claim if old @drag is some(before) {
+    @drag is some(drag) and drag.gesture.has_followed(before.gesture, point, time)
+  }
+
   if edit @drag is some(drag) { drag.move_to(point, time) }
 }
 
 // Lets time pass. Call it on each frame of a drag, since a pointer that's pausing sends no events.
 pub fn Board.tick(edit self, time: Duration) {
+  claim if old @drag is some(before) {
+    @drag is some(drag)
+      and drag.gesture.has_followed(before.gesture, before.gesture.trail.point, time)
+  }
+
   if edit @drag is some(drag) { drag.wait_until(time) }
 }
 
@@ -190,6 +204,8 @@ pub fn Board.drop(edit self, point: Point, time: Duration) -> Drop? {
   claim if old @drag is some(before) and result is some(dropped) {
     if dropped.outcome is :made_folder | :joined_folder {
       before.gesture.has_paused_by(time, @timing.group_delay)
+        and before.gesture.zone is :center(slot)
+        and layouts.is_in_center(@layout, slot, point)
         and before.centered_item() is some(target)
         and dropped.has_grouped(target, before.preview.held)
     } else {

@@ -1,7 +1,7 @@
 // One drag, from the grab to the drop. It applies what the gesture means to the preview.
 import ./arrangement { Area, Arrangement, Item, Place, Slot }
 import ./gesture { Gesture, Timing }
-import ./layout { Layout, Point, Rect, rect_of, slot_at, zone_at }
+import ./layout { Layout, Point, Rect, is_in_center, rect_of, slot_at, zone_at }
 import ./moves { can_group, is_grouping }
 import ./order { keeps_the_rest }
 import ./preview { Offer, Preview, lift }
@@ -36,6 +36,8 @@ pub type Drag {
     if (old self).is_in_step() { @is_in_step() and @holds_still_since(old self) }
   }
 
+  claim every pub method { @gesture.is_timed_from(old @gesture) }
+
   // Only the drop can put the icon into a folder.
   claim every method except [finish, settle] {
     if @preview.is_grouping() { (old @preview).is_grouping() }
@@ -46,7 +48,9 @@ pub spec fn Drag.is_in_step(self) -> Bool {
   if @view.open_folder is not none { return @gesture.zone is :outside }
   if @preview.gap != @preview.origin and @preview.gap.in_folder is not none { return false }
   :center(slot) = @gesture.zone else return true
-  @preview.has_entered(slot.area)
+  is_in_center(@layout, slot, @gesture.trail.point)
+    and (slot.area is :dock or slot.area == :page(@view.page))
+    and @preview.has_entered(slot.area)
     and (@preview.offer_at(slot) is not none or @preview.is_pushed(slot))
 }
 
@@ -121,6 +125,7 @@ fn Drag.last_page(self) -> Size {
 }
 
 pub fn Drag.move_to(edit self, point: Point, time: Duration) {
+  claim @gesture.has_followed(old @gesture, point, time)
   claim if @gesture.paused_center() is not none {
     (old @gesture).has_paused_by(time, @gesture.timing.group_delay)
       and @gesture.zone == old @gesture.zone
@@ -249,6 +254,17 @@ fn Drag.settle(edit self) -> Outcome {
   }
 
   if @offer() is some(offer) {
+    prove if @is_in_step() {
+      @gesture.zone is :center(slot)
+        and @preview.has_entered(slot.area)
+        and @preview.offer_at(slot) == offer
+    }
+
+    prove if @is_in_step() and offer.place != @preview.origin {
+      @centered_item() is some(target)
+        and Item.folder(offer.folder).is_joining(target, @preview.held)
+    }
+
     @preview.move_gap(offer.place)
     if offer.place == @preview.origin { return :returned }
     return if offer.folder.icons.size == 2 { :made_folder } else { :joined_folder }

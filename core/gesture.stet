@@ -47,6 +47,8 @@ pub fn Gesture.move_to(edit self, point: Point, zone: Zone, layout: Layout) -> S
     @since == @now
   }
 
+  claim @trail.point == point and (point == old @trail.point or @is_timed_from(old self))
+
   // Only the passing of time completes a pause.
   claim if @paused_center() is some(slot) { (old self).paused_center() == slot }
 
@@ -101,4 +103,19 @@ pub fn Gesture.take_turns(edit self) -> Int {
 // Whether the pointer has waited out a delay in a center, if it stays there until the given time.
 pub spec fn Gesture.has_paused_by(self, time: Duration, delay: Duration) -> Bool {
   @zone is :center(_) and max(@now, time) - @since >= delay
+}
+
+// In a center, the wait starts when the pointer enters, and again at each fast move before it has
+// run out. Nothing else changes it.
+pub spec fn Gesture.is_timed_from(self, before: Gesture) -> Bool {
+  if @zone is not :center(_) { return true }
+  is_interrupted = @trail.point != before.trail.point
+    and @trail.is_faster_than(@timing.pause_speed)
+    and not before.has_paused_by(@now, @timing.group_delay)
+  @since == if @zone != before.zone or is_interrupted { @now } else { before.since }
+}
+
+// It has taken in an event's point and time.
+pub spec fn Gesture.has_followed(self, before: Gesture, point: Point, time: Duration) -> Bool {
+  @trail.point == point and @now == max(before.now, time)
 }

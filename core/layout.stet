@@ -78,6 +78,8 @@ pub fn Grid.slot_center(self, index: Size) -> Point {
 }
 
 pub fn Grid.index_at(self, point: Point) -> Size? {
+  claim if result is some(index) { @has_in_slot(index, point) }
+
   if point.x < @left or point.y < @top { return none }
   column = (point.x - @left) / @slot_width
   row = (point.y - @top) / @slot_height
@@ -118,6 +120,14 @@ pub fn slot_at(layout: Layout, point: Point, page: Size) -> Slot? {
 
 // An edge never covers the dock or a slot's center, so every icon can be paused over.
 pub fn zone_at(layout: Layout, point: Point, page: Size) -> Zone {
+  claim if result is :center(slot) {
+    is_in_center(layout, slot, point) and (slot.area is :dock or slot.area == :page(page))
+  }
+
+  claim if slot_at(layout, point, page) is some(slot) and is_in_center(layout, slot, point) {
+    result == :center(slot)
+  }
+
   match (slot_at(layout, point, page), edge_at(layout, point)) {
     (some(slot), _) if is_central(layout, slot, point) => :center(slot)
     (some(slot), _) if slot.area is :dock => :rim(slot)
@@ -140,4 +150,32 @@ fn edge_at(layout: Layout, point: Point) -> Side? {
   if point.x < page.left + layout.edge_width { return :left }
   right = page.left + page.columns * page.slot_width
   if point.x >= right - layout.edge_width { :right } else { none }
+}
+
+// The claims are written in these terms, which share no code with the functions above.
+
+// The point is in the slot, and within the middle `center_percent` of its width and of its height.
+pub spec fn is_in_center(layout: Layout, slot: Slot, point: Point) -> Bool {
+  grid = (if slot.area is :dock { layout.dock } else { some(layout.page) }) else return false
+  (x, y) = grid.offset_in_slot(slot.index, point)
+  grid.has_in_slot(slot.index, point)
+    and is_in_middle(x, grid.slot_width, layout.center_percent)
+    and is_in_middle(y, grid.slot_height, layout.center_percent)
+}
+
+spec fn is_in_middle(offset: Int, extent: Int, percent: Int) -> Bool {
+  -extent * percent <= 200 * (offset - extent / 2) <= extent * percent
+}
+
+pub spec fn Grid.has_in_slot(self, index: Int, point: Point) -> Bool {
+  (x, y) = @offset_in_slot(index, point)
+  0 <= index < @columns * @rows and 0 <= x < @slot_width and 0 <= y < @slot_height
+}
+
+// How far a point is from a slot's top left corner.
+spec fn Grid.offset_in_slot(self, index: Int, point: Point) -> (Int, Int) {
+  (
+    point.x - @left - index % @columns * @slot_width,
+    point.y - @top - index / @columns * @slot_height,
+  )
 }
