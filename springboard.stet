@@ -5,6 +5,9 @@
 
 pub module
 
+// This covers core/ too.
+must not panic
+
 import ./core/arrangement as arrangements
 import ./core/drag as drags { Drag, View }
 import ./core/gesture
@@ -86,7 +89,7 @@ pub type Board {
     }
   }
 
-  claim @view.page < @arrangement.pages.size
+  claim @view.is_of(@arrangement)
   claim if @drag is some(drag) {
     drag.preview.start == @arrangement
       and drag.preview.capacity == @layout.capacity()
@@ -225,6 +228,9 @@ pub fn Board.drop(edit self, point: Point, time: Duration) -> Drop? {
 
   var drag = try @drag.take()
   drag.move_to(point, time)
+
+  // This step keeps the proof quick.
+  prove if drag.gesture.zone is :center(slot) { layouts.is_in_center(@layout, slot, point) }
   dropped = drag.finish()
   @arrangement = dropped.arrangement
   @view = drag.view

@@ -2,12 +2,21 @@
 import ./arrangement { Area, Arrangement, Item, Place, Slot }
 import ./gesture { Gesture, Timing }
 import ./layout { Layout, Point, Rect, is_in_center, rect_of, slot_at, zone_at }
-import ./moves { can_group, is_grouping }
+import ./moves { can_group, is_grouping, is_inside }
 import ./order { keeps_the_rest }
 import ./preview { Offer, Preview, lift }
 
 // The part of an arrangement that's on the screen.
 pub data View { page: Size = 0, open_folder: Slot? = none }
+
+// Its page exists, and so does any folder that it has open.
+pub spec fn View.is_of(self, arrangement: Arrangement) -> Bool {
+  @page < arrangement.pages.size and @has_folder_in(arrangement)
+}
+
+pub spec fn View.has_folder_in(self, arrangement: Arrangement) -> Bool {
+  if @open_folder is some(slot) { arrangement.get(slot) is some(:folder(_)) } else { true }
+}
 
 pub type Drag {
   pub readonly layout: Layout,
@@ -27,6 +36,8 @@ pub type Drag {
     @layout == old @layout and @gesture.timing == old @gesture.timing
   }
 
+  claim @preview.capacity == @layout.capacity() and @preview.start.fits(@preview.capacity)
+
   // A folder is only open while the held icon is one of its own.
   claim if @view.open_folder is some(slot) {
     @preview.origin.slot == slot and @preview.origin.in_folder is not none
@@ -45,7 +56,11 @@ pub type Drag {
 
 // The gap is in step with the pointer, as it is after each event until the drop.
 pub spec fn Drag.is_in_step(self) -> Bool {
-  if @view.open_folder is not none { return @gesture.zone is :outside }
+  if @view.page > @preview.start.pages.size { return false }
+  if @view.open_folder is some(slot) {
+    return @gesture.zone is :outside and is_inside(@preview.gap, slot)
+  }
+
   if @preview.gap != @preview.origin and @preview.gap.in_folder is not none { return false }
   :center(slot) = @gesture.zone else return true
   is_in_center(@layout, slot, @gesture.trail.point)
@@ -102,6 +117,8 @@ pub fn begin(
   point: Point,
   time: Duration,
 ) -> Drag? {
+  proved require arrangement.fits(layout.capacity())
+
   origin = try place_at(arrangement, view, layout, point)
   preview = try lift(arrangement, origin, layout.capacity())
   Drag { layout, grabbed_at: point, view, gesture: Gesture(point, time, timing), preview }
@@ -203,9 +220,7 @@ pub fn Drag.finish(edit self) -> Drop {
     not is_grouping(@preview.origin, result.place)
   }
 
-  claim if (old self).is_in_step()
-      and @preview.start.fits(@preview.capacity)
-      and result.outcome is :made_folder | :joined_folder {
+  claim if (old self).is_in_step() and result.outcome is :made_folder | :joined_folder {
     @gesture.paused_center() is not none
       and (old self).centered_item() is some(target)
       and result.has_grouped(target, @preview.held)
@@ -220,6 +235,7 @@ pub fn Drag.finish(edit self) -> Drop {
 
   claim @gesture == old @gesture
   claim @view.page < result.arrangement.pages.size
+  claim if (old self).is_in_step() { @view.has_folder_in(result.arrangement) }
 
   outcome = @settle()
   var arrangement = @preview.shown, place = @preview.gap
@@ -244,9 +260,7 @@ fn Drag.settle(edit self) -> Outcome {
     (old @preview).is_grouping() or result is :made_folder | :joined_folder
   }
 
-  claim if (old self).is_in_step()
-      and @preview.start.fits(@preview.capacity)
-      and result is :made_folder | :joined_folder {
+  claim if (old self).is_in_step() and result is :made_folder | :joined_folder {
     (old self).centered_item() is some(target)
       and @preview.shown.get(@preview.gap.slot) is some(made)
       and made.is_joining(target, @preview.held)

@@ -233,7 +233,7 @@ fn insert_and_spill(
   capacity: Capacity,
 ) {
   proved require first_page <= pages.size and index < capacity.page
-  proved require first_page < pages.size or index == 0
+  proved require index <= (pages.get(first_page)?.size else 0)
   claim pages.get(first_page)?.get(index) == old item
   claim has_made_room(pages[first_page], (old pages).get(first_page) else [], index)
   claim rest_on_pages(pages, old item) == rest_on_pages(old pages, old item)
