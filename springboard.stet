@@ -12,7 +12,7 @@ import ./core/arrangement as arrangements
 import ./core/drag as drags { Drag, View }
 import ./core/gesture
 import ./core/layout as layouts
-import ./core/moves { can_group, is_grouping }
+import ./core/moves { is_grouping }
 import ./core/order { keeps_the_rest }
 import ./core/scene as scenes
 
@@ -222,15 +222,22 @@ pub fn Board.drop(edit self, point: Point, time: Duration) -> Drop? {
       and point == before.gesture.trail.point
       and before.preview.origin.in_folder is none
       and before.centered_item() is some(target)
-      and can_group(before.preview.held, target, @layout.capacity()) {
+      and before.preview.held is :icon(_)
+      and target.icons().size < @layout.capacity().folder {
     result?.outcome is some(:made_folder | :joined_folder)
   }
 
   var drag = try @drag.take()
   drag.move_to(point, time)
 
-  // This step keeps the proof quick.
+  // The pointer is still in the center. This step and the next keep the proof quick.
   prove if drag.gesture.zone is :center(slot) { layouts.is_in_center(@layout, slot, point) }
+
+  // What was paused over is still there.
+  prove if old @drag is some(before) and drag.gesture.paused_center() is not none {
+    drag.centered_item() == before.centered_item()
+  }
+
   dropped = drag.finish()
   @arrangement = dropped.arrangement
   @view = drag.view

@@ -61,12 +61,27 @@ pub spec fn Drag.is_in_step(self) -> Bool {
     return @gesture.zone is :outside and is_inside(@preview.gap, slot)
   }
 
-  if @preview.gap != @preview.origin and @preview.gap.in_folder is not none { return false }
+  if @gesture.zone.slot() is some(slot)
+      and slot_at(@layout, @gesture.trail.point, @view.page) != slot {
+    return false
+  }
+
+  if @preview.gap != @preview.origin and not @has_gap_under_pointer() { return false }
   :center(slot) = @gesture.zone else return true
   is_in_center(@layout, slot, @gesture.trail.point)
     and (slot.area is :dock or slot.area == :page(@view.page))
     and @preview.has_entered(slot.area)
     and (@preview.offer_at(slot) is not none or @preview.is_pushed(slot))
+}
+
+// A gap that has left its origin is on the page, or in the dock, that the pointer is over. So the
+// icons that it spilled are back once the pointer leaves, or the page turns.
+spec fn Drag.has_gap_under_pointer(self) -> Bool {
+  match @gesture.zone {
+    :center(slot) | :rim(slot) => @preview.has_gap_in(slot.area)
+    :edge(_) => @preview.has_gap_in(:page(@view.page))
+    :outside => false
+  }
 }
 
 // Nothing has moved, if the pointer is still in the center that it was in. So the item that's there
