@@ -9,15 +9,6 @@ import ./preview { Offer, Preview, lift }
 // The part of an arrangement that's on the screen.
 pub data View { page: Size = 0, open_folder: Slot? = none }
 
-// Its page exists, and so does any folder that it has open.
-pub spec fn View.is_of(self, arrangement: Arrangement) -> Bool {
-  @page < arrangement.pages.size and @has_folder_in(arrangement)
-}
-
-pub spec fn View.has_folder_in(self, arrangement: Arrangement) -> Bool {
-  if @open_folder is some(slot) { arrangement.get(slot) is some(:folder(_)) } else { true }
-}
-
 pub type Drag {
   pub readonly layout: Layout,
   grabbed_at: Point,
@@ -32,6 +23,7 @@ pub type Drag {
   claim every method {
     @preview.origin == old @preview.origin and @preview.held == old @preview.held
   }
+
   claim every method {
     @layout == old @layout and @gesture.timing == old @gesture.timing
   }
@@ -43,6 +35,7 @@ pub type Drag {
     @preview.origin.slot == slot and @preview.origin.in_folder is not none
   }
 
+  // The private methods each do part of an event, so these only hold once it's over.
   claim every pub method except [finish] {
     if (old self).is_in_step() { @is_in_step() and @holds_still_since(old self) }
   }
@@ -53,59 +46,6 @@ pub type Drag {
   claim every method except [finish, settle] {
     if @preview.is_grouping() { (old @preview).is_grouping() }
   }
-
-// The gap is in step with the pointer, as it is after each event until the drop.
-pub spec fn Drag.is_in_step(self) -> Bool {
-  if @view.page > @preview.start.pages.size { return false }
-  if @view.open_folder is some(slot) {
-    return @gesture.zone is :outside and is_inside(@preview.gap, slot)
-  }
-
-  if @gesture.zone.slot() is some(slot)
-      and slot_at(@layout, @gesture.trail.point, @view.page) != slot {
-    return false
-  }
-
-  if @preview.gap != @preview.origin and not @has_gap_under_pointer() { return false }
-  :center(slot) = @gesture.zone else return true
-  is_in_center(@layout, slot, @gesture.trail.point)
-    and (slot.area is :dock or slot.area == :page(@view.page))
-    and @preview.has_entered(slot.area)
-    and (@preview.offer_at(slot) is not none or @preview.is_pushed(slot))
-}
-
-// A gap that has left its origin is on the page, or in the dock, that the pointer is over. So the
-// icons that it spilled are back once the pointer leaves, or the page turns.
-spec fn Drag.has_gap_under_pointer(self) -> Bool {
-  match @gesture.zone {
-    :center(slot) | :rim(slot) => @preview.has_gap_in(slot.area)
-    :edge(_) => @preview.has_gap_in(:page(@view.page))
-    :outside => false
-  }
-}
-
-// Nothing has moved, if the pointer is still in the center that it was in. So the item that's there
-// when a pause ends was there when it began.
-pub spec fn Drag.holds_still_since(self, before: Drag) -> Bool {
-  if @gesture.zone is :center(_) and @gesture.zone == before.gesture.zone {
-    identical(@preview, before.preview)
-  } else {
-    true
-  }
-}
-
-// The item that's shown in the slot whose center the pointer is in.
-pub spec fn Drag.centered_item(self) -> Item? {
-  :center(slot) = @gesture.zone else return none
-  if @preview.gap == Place { slot } { none } else { @preview.shown.get(slot) }
-}
-
-// The drop has put the held icon with this item, and its outcome says which kind that was.
-pub spec fn Drop.has_grouped(self, target: Item, held: Item) -> Bool {
-  @arrangement.get(@place.slot) is some(made)
-    and made.is_joining(target, held)
-    and @outcome == if target is :icon(_) { :made_folder } else { :joined_folder }
-}
 
 // An item has `returned` if it's back where it was picked up.
 pub type Outcome = returned | inserted | made_folder | joined_folder
@@ -184,10 +124,14 @@ pub fn Drag.move_to(edit self, point: Point, time: Duration) {
 }
 
 fn Drag.close_folder(edit self) {
+  claim if (old self).is_in_step() { @is_in_step() }
+
   if @view.open_folder.take() is not none { @preview.move_gap(@preview.origin) }
 }
 
 fn Drag.move_over_page(edit self, point: Point) {
+  claim if (old @view).open_folder is none and (old self).is_in_step() { @is_in_step() }
+
   zone = zone_at(@layout, point, @view.page)
   passed = @gesture.move_to(point, zone, @layout)
   area: Area? = match zone {
@@ -308,4 +252,69 @@ fn Drag.settle(edit self) -> Outcome {
   }
 
   if @preview.gap == @preview.origin { :returned } else { :inserted }
+}
+
+// The claims are written in these terms, which are never compiled.
+
+// Its page exists, and so does any folder that it has open.
+pub spec fn View.is_of(self, arrangement: Arrangement) -> Bool {
+  @page < arrangement.pages.size and @has_folder_in(arrangement)
+}
+
+pub spec fn View.has_folder_in(self, arrangement: Arrangement) -> Bool {
+  if @open_folder is some(slot) { arrangement.get(slot) is some(:folder(_)) } else { true }
+}
+
+// The gap is in step with the pointer, as it is after each event until the drop.
+pub spec fn Drag.is_in_step(self) -> Bool {
+  opaque
+  if @view.page > @preview.start.pages.size { return false }
+  if @view.open_folder is some(slot) {
+    return @gesture.zone is :outside and is_inside(@preview.gap, slot)
+  }
+
+  if @gesture.zone.slot() is some(slot)
+      and slot_at(@layout, @gesture.trail.point, @view.page) != slot {
+    return false
+  }
+
+  if @preview.gap != @preview.origin and not @has_gap_under_pointer() { return false }
+  :center(slot) = @gesture.zone else return true
+  is_in_center(@layout, slot, @gesture.trail.point)
+    and (slot.area is :dock or slot.area == :page(@view.page))
+    and @preview.has_entered(slot.area)
+    and (@preview.offer_at(slot) is not none or @preview.is_pushed(slot))
+}
+
+// A gap that has left its origin is on the page, or in the dock, that the pointer is over. So the
+// icons that it spilled are back once the pointer leaves, or the page turns.
+spec fn Drag.has_gap_under_pointer(self) -> Bool {
+  match @gesture.zone {
+    :center(slot) | :rim(slot) => @preview.has_gap_in(slot.area)
+    :edge(_) => @preview.has_gap_in(:page(@view.page))
+    :outside => false
+  }
+}
+
+// Nothing has moved, if the pointer is still in the center that it was in. So the item that's there
+// when a pause ends was there when it began.
+pub spec fn Drag.holds_still_since(self, before: Drag) -> Bool {
+  if @gesture.zone is :center(_) and @gesture.zone == before.gesture.zone {
+    identical(@preview, before.preview)
+  } else {
+    true
+  }
+}
+
+// The item that's shown in the slot whose center the pointer is in.
+pub spec fn Drag.centered_item(self) -> Item? {
+  :center(slot) = @gesture.zone else return none
+  if @preview.gap == Place { slot } { none } else { @preview.shown.get(slot) }
+}
+
+// The drop has put the held icon with this item, and its outcome says which kind that was.
+pub spec fn Drop.has_grouped(self, target: Item, held: Item) -> Bool {
+  @arrangement.get(@place.slot) is some(made)
+    and made.is_joining(target, held)
+    and @outcome == if target is :icon(_) { :made_folder } else { :joined_folder }
 }

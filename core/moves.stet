@@ -15,7 +15,7 @@ pub fn moved(before: Arrangement, from: Place, to: Place, capacity: Capacity) ->
     keeps_the_rest(after, before, held) and after.item_at(to) == held
   }
 
-  // The other items in the area that it moves to make room for it.
+  // Where it lands, the other items move along to make room.
   claim if result is some(after) and to.in_folder is none {
     every index, item in after.items(to.slot.area) {
       settled = if index > to.slot.index { index - 1 } else { index }

@@ -41,17 +41,7 @@ spec fn remnant(name: Text, icons: [Icon]) -> [Remnant] {
   }
 }
 
-proof fn items_join(a: [Item], b: [Item], held: Item) {
-  claim rest_in(a + b, held) == rest_in(a, held) + rest_in(b, held)
-
-  flat_map_join(a, b, item => rest_of(item, held))
-}
-
-proof fn pages_join(a: [List<Item>], b: [List<Item>], held: Item) {
-  claim rest_on_pages(a + b, held) == rest_on_pages(a, held) + rest_on_pages(b, held)
-
-  flat_map_join(a, b, page => rest_in(page, held))
-}
+// The rest of this file is lemmas, for the proofs in moves.stet and drag.stet.
 
 pub proof fn around_item(items: [Item], at: Int, held: Item) {
   require 0 <= at < items.size
@@ -59,13 +49,6 @@ pub proof fn around_item(items: [Item], at: Int, held: Item) {
     == rest_in(items[..at], held) + rest_of(items[at], held) + rest_in(items[at + 1..], held)
   claim rest_in(items.without(at), held)
     == rest_in(items[..at], held) + rest_in(items[at + 1..], held)
-
-  prove items == items[..at] + [items[at]] + items[at + 1..]
-  prove rest_in([items[at]], held) == rest_of(items[at], held)
-
-  items_join(items[..at], [items[at]], held)
-  items_join(items[..at] + [items[at]], items[at + 1..], held)
-  items_join(items[..at], items[at + 1..], held)
 }
 
 pub proof fn around_page(pages: [List<Item>], at: Int, held: Item) {
@@ -76,20 +59,9 @@ pub proof fn around_page(pages: [List<Item>], at: Int, held: Item) {
       + rest_on_pages(pages[at + 1..], held)
   claim rest_on_pages(pages.without(at), held)
     == rest_on_pages(pages[..at], held) + rest_on_pages(pages[at + 1..], held)
-
-  prove pages == pages[..at] + [pages[at]] + pages[at + 1..]
-  prove rest_on_pages([pages[at]], held) == rest_in(pages[at], held)
-
-  pages_join(pages[..at], [pages[at]], held)
-  pages_join(pages[..at] + [pages[at]], pages[at + 1..], held)
-  pages_join(pages[..at], pages[at + 1..], held)
 }
 
-pub proof fn nothing_is_left_of(held: Item) {
-  claim rest_of(held, held).size == 0
-
-  if held is :folder(folder) { filter_none(folder.icons, icon => held.copies(icon) == 0) }
-}
+pub proof fn nothing_is_left_of(held: Item) { claim rest_of(held, held).size == 0 }
 
 // A folder is the same with the held icon as without it.
 pub proof fn icon_left(folder: Folder, at: Int) {
@@ -131,7 +103,6 @@ pub proof fn slot_emptied(after: Arrangement, before: Arrangement, slot: Slot, h
   claim keeps_the_rest(after, before, held)
 
   nothing_is_left_of(held)
-  around_item(before.items(slot.area), slot.index, held)
   area_changed(after, before, slot.area, held)
 }
 
@@ -159,7 +130,6 @@ pub proof fn item_inserted(after: [Item], before: [Item], at: Int, held: Item) {
   claim rest_in(after, held) == rest_of(after[at], held) + rest_in(before, held)
 
   nothing_is_left_of(held)
-  around_item(after, at, held)
 }
 
 pub proof fn empty_page(pages: [List<Item>], at: Int, held: Item) {
