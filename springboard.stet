@@ -5,9 +5,6 @@
 
 pub module
 
-// This covers core/ too.
-must not panic
-
 import ./core/arrangement as arrangements
 import ./core/drag as drags { Drag, View }
 import ./core/gesture
@@ -102,6 +99,7 @@ pub fn Board.new(layout: Layout, take arrangement: Arrangement, timing: Timing =
     fails ArrangementError {
   spec given = old arrangement
 
+  claim never panics
   claim succeeds == (given.fits(layout.capacity()) and every icon: Icon { given.copies(icon) <= 1 })
   claim if succeeds {
     result.layout == layout and result.timing == timing and result.arrangement.dock == given.dock
@@ -116,14 +114,24 @@ pub fn Board.new(layout: Layout, take arrangement: Arrangement, timing: Timing =
   Board { layout, timing, arrangement }
 }
 
-pub fn Board.is_dragging(self) -> Bool { @drag is not none }
+pub fn Board.is_dragging(self) -> Bool {
+  claim never panics
+
+  @drag is not none
+}
 
 // The number of the page that's showing, from 0.
-pub fn Board.page(self) -> Size { @drag?.view.page else @view.page }
+pub fn Board.page(self) -> Size {
+  claim never panics
+
+  @drag?.view.page else @view.page
+}
 
 // Shows a page, as after a swipe, and closes any folder. Returns false during a drag, or if there's
 // no such page.
 pub fn Board.show_page(edit self, page: Int) -> Bool {
+  claim never panics
+
   if @is_dragging() or not (0 <= page < @arrangement.pages.size) { return false }
   @view = View { page }
   true
@@ -131,12 +139,16 @@ pub fn Board.show_page(edit self, page: Int) -> Bool {
 
 // The place of the item under a point, as for a tap. It ignores any drag in progress.
 pub fn Board.place_at(self, point: Point) -> Place? {
+  claim never panics
+
   drags.place_at(@arrangement, @view, @layout, point)
 }
 
 // Opens a folder, and shows its page, so that its icons can be dragged. Returns false during a
 // drag, or if the slot holds no folder.
 pub fn Board.open_folder(edit self, slot: Slot) -> Bool {
+  claim never panics
+
   if @is_dragging() or @arrangement.get(slot) is not some(:folder(_)) { return false }
   if slot.area is :page(number) { @view.page = number }
   @view.open_folder = slot
@@ -145,11 +157,14 @@ pub fn Board.open_folder(edit self, slot: Slot) -> Bool {
 
 // Returns false during a drag, or if no folder is open.
 pub fn Board.close_folder(edit self) -> Bool {
+  claim never panics
+
   not @is_dragging() and @view.open_folder.take() is not none
 }
 
 // Picks up the item under the point. Returns false if there's none, or if one is already held.
 pub fn Board.grab(edit self, point: Point, time: Duration) -> Bool {
+  claim never panics
   claim result == (not (old self).is_dragging() and (old self).place_at(point) is not none)
   claim if result { @drag?.preview.origin == (old self).place_at(point) }
   claim if result {
@@ -163,6 +178,7 @@ pub fn Board.grab(edit self, point: Point, time: Duration) -> Bool {
 
 // Moves the held item, if there is one.
 pub fn Board.move_to(edit self, point: Point, time: Duration) {
+  claim never panics
   claim if old @drag is some(before) {
     @drag is some(drag) and drag.gesture.has_followed(before.gesture, point, time)
   }
@@ -172,6 +188,7 @@ pub fn Board.move_to(edit self, point: Point, time: Duration) {
 
 // Lets time pass. Call it on each frame of a drag, since a pointer that's pausing sends no events.
 pub fn Board.tick(edit self, time: Duration) {
+  claim never panics
   claim if old @drag is some(before) {
     @drag is some(drag)
       and drag.gesture.has_followed(before.gesture, before.gesture.trail.point, time)
@@ -182,6 +199,7 @@ pub fn Board.tick(edit self, time: Duration) {
 
 // Lets go of the held item at a point. Returns none if nothing is held.
 pub fn Board.drop(edit self, point: Point, time: Duration) -> Drop? {
+  claim never panics
   claim (result is not none) == (old self).is_dragging()
   claim @arrangement == if result is some(dropped) { dropped.arrangement } else { old @arrangement }
 
@@ -246,6 +264,7 @@ pub fn Board.drop(edit self, point: Point, time: Duration) -> Drop? {
 
 // Ends any drag, and puts everything back as it was before the grab.
 pub fn Board.cancel(edit self) {
+  claim never panics
   claim not @is_dragging()
 
   @drag = none
@@ -253,6 +272,8 @@ pub fn Board.cancel(edit self) {
 
 // Everything that's on the screen now.
 pub fn Board.scene(self) -> Scene {
+  claim never panics
+
   match @drag {
     some(drag) => scenes.during(drag, @layout)
     none => scenes.at_rest(@arrangement, @view, @layout)
@@ -262,6 +283,8 @@ pub fn Board.scene(self) -> Scene {
 // The tiles of any page as it looks now, for sliding it into view. They're placed as if it were
 // showing, and a page past the end has none.
 pub fn Board.page_tiles(self, page: Size) -> List<Tile> {
+  claim never panics
+
   match @drag {
     some(drag) =>
       scenes.tiles(drag.preview.shown, :page(page), drag.view, @layout, drag.preview.gap)

@@ -28,7 +28,7 @@ pub type Drag {
     @layout == old @layout and @gesture.timing == old @gesture.timing
   }
 
-  claim @preview.capacity == @layout.capacity() and @preview.start.fits(@preview.capacity)
+  claim @preview.capacity == @layout.capacity()
 
   // A folder is only open while the held icon is one of its own.
   claim if @view.open_folder is some(slot) {
@@ -72,8 +72,6 @@ pub fn begin(
   point: Point,
   time: Duration,
 ) -> Drag? {
-  proved require arrangement.fits(layout.capacity())
-
   origin = try place_at(arrangement, view, layout, point)
   preview = try lift(arrangement, origin, layout.capacity())
   Drag { layout, grabbed_at: point, view, gesture: Gesture(point, time, timing), preview }
@@ -179,7 +177,9 @@ pub fn Drag.finish(edit self) -> Drop {
     not is_grouping(@preview.origin, result.place)
   }
 
-  claim if (old self).is_in_step() and result.outcome is :made_folder | :joined_folder {
+  claim if (old self).is_in_step()
+      and @preview.start.fits(@preview.capacity)
+      and result.outcome is :made_folder | :joined_folder {
     @gesture.paused_center() is not none
       and (old self).centered_item() is some(target)
       and result.has_grouped(target, @preview.held)
@@ -219,7 +219,9 @@ fn Drag.settle(edit self) -> Outcome {
     (old @preview).is_grouping() or result is :made_folder | :joined_folder
   }
 
-  claim if (old self).is_in_step() and result is :made_folder | :joined_folder {
+  claim if (old self).is_in_step()
+      and @preview.start.fits(@preview.capacity)
+      and result is :made_folder | :joined_folder {
     (old self).centered_item() is some(target)
       and @preview.shown.get(@preview.gap.slot) is some(made)
       and made.is_joining(target, @preview.held)

@@ -1,6 +1,6 @@
 // Tells a pause from a movement. It knows where the slots are, but not what they hold.
 import ./arrangement { Slot }
-import ./layout { Layout, Point, Zone, grid_of, has_slot, squared_distance }
+import ./layout { Layout, Point, Zone, grid_of, squared_distance }
 import ./trail { Trail }
 
 pub type Delay = Duration where it > 0s
@@ -37,7 +37,6 @@ pub fn Gesture.wait_until(edit self, time: Duration) { @now = max(@now, time) }
 
 // Moves the pointer to a point in the given zone, and returns the slot that it swept past, if any.
 pub fn Gesture.move_to(edit self, point: Point, zone: Zone, layout: Layout) -> Slot? {
-  proved require if zone is :rim(slot) { has_slot(layout, slot) }
   claim @zone == zone and @now == old @now and @timing == old @timing
 
   // Entering a zone, or moving fast before a pause is complete, starts the wait again.

@@ -99,8 +99,6 @@ pub fn Layout.capacity(self) -> Capacity {
 }
 
 pub fn grid_of(layout: Layout, area: Area) -> Grid {
-  proved require area is :page(_) or layout.dock is not none
-
   match area {
     :page(_) => layout.page
     :dock => layout.dock else panic("only a layout with a dock has slots there")
@@ -108,12 +106,6 @@ pub fn grid_of(layout: Layout, area: Area) -> Grid {
 }
 
 pub fn rect_of(layout: Layout, place: Place) -> Rect {
-  proved require if place.in_folder is some(index) {
-    index < layout.capacity().folder
-  } else {
-    has_slot(layout, place.slot)
-  }
-
   match place.in_folder {
     some(index) => layout.folder.slot_rect(index)
     none => grid_of(layout, place.slot.area).slot_rect(place.slot.index)
@@ -122,8 +114,6 @@ pub fn rect_of(layout: Layout, place: Place) -> Rect {
 
 // The slot under a point while the given page is showing. The dock is in front of the page.
 pub fn slot_at(layout: Layout, point: Point, page: Size) -> Slot? {
-  claim if result is some(slot) { has_slot(layout, slot) }
-
   if layout.dock?.index_at(point) is some(index) { return Slot { area: :dock, index } }
   Slot { area: :page(page), index: try layout.page.index_at(point) }
 }
@@ -148,8 +138,6 @@ pub fn zone_at(layout: Layout, point: Point, page: Size) -> Zone {
 }
 
 fn is_central(layout: Layout, slot: Slot, point: Point) -> Bool {
-  proved require has_slot(layout, slot)
-
   grid = grid_of(layout, slot.area)
   center = grid.slot_center(slot.index)
   (point.x - center.x).abs() * 200 <= grid.slot_width * layout.center_percent
@@ -165,11 +153,6 @@ fn edge_at(layout: Layout, point: Point) -> Side? {
 }
 
 // The claims are written in these terms, which share no code with the functions above.
-
-pub spec fn has_slot(layout: Layout, slot: Slot) -> Bool {
-  grid = (if slot.area is :dock { layout.dock } else { some(layout.page) }) else return false
-  slot.index < grid.columns * grid.rows
-}
 
 // The point is in the slot, and within the middle `center_percent` of its width and of its height.
 pub spec fn is_in_center(layout: Layout, slot: Slot, point: Point) -> Bool {

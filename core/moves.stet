@@ -1,7 +1,7 @@
 // Moving one item in an arrangement. Nothing here knows about pointers or time.
 import ./arrangement {
-  Area, Arrangement, Capacity, Icon, Item, Place, Slot, as_folder, copies_on_pages, filed_on_pages,
-  pages_fit,
+  Area, Arrangement, Capacity, Icon, Item, Place, Slot, as_folder, copies_in, copies_on_pages,
+  filed_on_pages, pages_fit,
 }
 import ./order { keeps_the_rest, rest_in, rest_of, rest_on_pages }
 
@@ -134,6 +134,13 @@ fn reorder_folder(edit arrangement: Arrangement, slot: Slot, from: Size, to: Siz
     prove every each: Icon { folder.icons.count_of(each) == before.icons.count_of(each) }
     proof order.icon_left(folder, to)
     proof order.slot_changed(arrangement, old arrangement, slot, held)
+
+    // This is slow to prove without the step, which takes the sums one level at a time.
+    prove every each: Icon {
+      copies_in(arrangement.items(slot.area), each)
+        == copies_in((old arrangement).items(slot.area), each)
+    }
+
     return true
   }
 
@@ -232,8 +239,8 @@ fn insert_and_spill(
   index: Size,
   capacity: Capacity,
 ) {
-  proved require first_page <= pages.size and index < capacity.page
-  proved require index <= (pages.get(first_page)?.size else 0)
+  require first_page <= pages.size and index < capacity.page
+  require index <= (pages.get(first_page)?.size else 0)
   claim pages.get(first_page)?.get(index) == old item
   claim has_made_room(pages[first_page], (old pages).get(first_page) else [], index)
   claim rest_on_pages(pages, old item) == rest_on_pages(old pages, old item)

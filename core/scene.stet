@@ -26,14 +26,10 @@ pub data Scene {
 pub data Held { item: Item, rect: Rect, gap: Rect? }
 
 pub fn at_rest(arrangement: Arrangement, view: View, layout: Layout) -> Scene {
-  proved require arrangement.fits(layout.capacity()) and view.is_of(arrangement)
-
   backdrop(arrangement, view, layout, none)
 }
 
 pub fn during(drag: Drag, layout: Layout) -> Scene {
-  proved require layout == drag.layout and drag.is_in_step()
-
   gap = drag.preview.gap
   held = Held {
     item: drag.preview.held,
@@ -56,8 +52,6 @@ pub fn tiles(
   layout: Layout,
   gap: Place?,
 ) -> List<Tile> {
-  proved require can_draw(shown, layout, gap)
-
   var found = List<Tile>()
   for index, item in shown.items(area) {
     place = Place { slot: Slot { area, index } }
@@ -78,9 +72,6 @@ pub fn tiles(
 }
 
 fn backdrop(shown: Arrangement, view: View, layout: Layout, gap: Place?) -> Scene {
-  proved require can_draw(shown, layout, gap) and view.has_folder_in(shown)
-  proved require view.page < 1 << 56
-
   Scene {
     page: view.page,
     page_count: max(shown.pages.size, view.page + 1),
@@ -91,8 +82,6 @@ fn backdrop(shown: Arrangement, view: View, layout: Layout, gap: Place?) -> Scen
 }
 
 fn open_folder(shown: Arrangement, slot: Slot, layout: Layout, gap: Place?) -> OpenFolder {
-  proved require shown.fits(layout.capacity()) and shown.get(slot) is some(:folder(_))
-
   folder = as_folder(shown.items(slot.area)[slot.index])
   var found = List<Tile>()
   for index, icon in folder.icons {
@@ -106,8 +95,6 @@ fn open_folder(shown: Arrangement, slot: Slot, layout: Layout, gap: Place?) -> O
 }
 
 fn folder_preview(drag: Drag, layout: Layout) -> FolderPreview? {
-  proved require layout == drag.layout and drag.is_in_step()
-
   slot = try drag.gesture.paused_center()
   FolderPreview { folder: (try drag.offer()).folder, rect: rect_of(layout, Place { slot }) }
 }
@@ -115,10 +102,4 @@ fn folder_preview(drag: Drag, layout: Layout) -> FolderPreview? {
 fn is_on_screen(place: Place, view: View) -> Bool {
   if place.in_folder is not none { return view.open_folder == place.slot }
   place.slot.area is :dock or place.slot.area == :page(view.page)
-}
-
-// Each item has a slot to be drawn in, and any gap has the held item in it.
-pub spec fn can_draw(shown: Arrangement, layout: Layout, gap: Place?) -> Bool {
-  shown.fits(layout.capacity())
-    and if gap is some(place) { shown.item_at(place) is not none } else { true }
 }
