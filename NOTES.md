@@ -10,12 +10,14 @@
 3. I only get a folder by pausing over an icon's center. Moving past an icon pushes it aside.
 4. A folder that's down to one icon turns back into that icon.
 5. Icons that my drag spilled onto later pages come back when I move on.
-6. Nothing changes for good until I drop, and canceling puts everything back.
+6. Nothing changes for good until I drop, and canceling puts everything back. So does a drop that returns the item.
+7. My icon is grouped with the one that I paused over, and no other.
+8. The icons that I didn't drag keep their order and their folders.
 
 ## Other rules
 - Items fill a page from its first slot, so one that's dropped on an empty slot goes after the last item.
 - The pointer's position decides what a drag is over, and not the middle of the held icon.
-- Speed is the farthest that the pointer has been from its latest point in the last 100 ms, divided by that time.
+- Speed is the farthest that the pointer has been from its latest point in the last 100 ms, divided by that time. It isn't rounded. Of several moves at one instant, only the last point counts.
 - The wait to push an icon starts again while the pointer is still creeping toward its center.
 - A folder preview stays until the pointer leaves that center, however fast it moves inside it.
 - A new folder has an empty name. A dropped icon goes last in its folder.
@@ -27,5 +29,6 @@
 - A drop at an edge lands in the page's gap, or if it has none, after its last item. On a full page it takes the last slot.
 - The edges run the height of the page's grid and outward without end. They never cover the dock or a slot's center.
 - A page that a drop empties is removed, unless it's the only one. Pages that were supplied empty stay.
+- An item that's alone on the last page, and is dropped on a new one, is `:inserted`, though it ends up where it began.
 - An event that's earlier than one before it in the same drag counts as happening at that one's time.
 - One item is held at a time. Moves, ticks and drops with nothing held do nothing.

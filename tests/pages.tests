@@ -58,6 +58,16 @@ test "a drop removes the page that it emptied, and no other" {
   expect finger.board.page() == 0
 }
 
+test "an icon that's alone on the last page is no further on for starting a new one" {
+  var finger = Finger("a | x")
+  expect finger.board.show_page(1)
+  finger.grab(center(0))
+  finger.jump(right_edge)
+  finger.wait(600ms)
+  expect finger.drop()
+    == Drop { outcome: :inserted, place: on_page(1, 0), arrangement: arranged("a | x") }
+}
+
 test "the only page stays, even when it's emptied" {
   var finger = holding("x", center(0))
   finger.jump(dock_center(1))
