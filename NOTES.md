@@ -10,7 +10,7 @@
 3. I only get a folder by pausing over an icon's center. Moving past an icon pushes it aside.
 4. A folder that's down to one icon turns back into that icon.
 5. Icons that my drag spilled onto later pages come back when I move on.
-6. Nothing changes for good until I drop, and canceling puts everything back. So does a drop that returns the item.
+6. Nothing changes for good until I drop, and canceling puts everything back. A drop that returns the item leaves the arrangement as it was.
 7. My icon is grouped with the one that I paused over, and no other.
 8. The icons that I didn't drag keep their order and their folders.
 

@@ -69,6 +69,9 @@ pub type Board {
 
   // Nor does anything else in a drag change the page or the folder that a cancel goes back to.
   claim every method except [drop, show_page, open_folder, close_folder] { @view == old @view }
+  claim every method except [drop] {
+    if (old self).is_dragging() { @view == old @view }
+  }
 
   // Every drag goes by the layout and the timing that the caller gave.
   claim every method { @layout == old @layout and @timing == old @timing }
