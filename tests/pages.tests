@@ -58,14 +58,17 @@ test "a drop removes the page that it emptied, and no other" {
   expect finger.board.page() == 0
 }
 
-test "an icon that's alone on the last page is no further on for starting a new one" {
-  var finger = Finger("a | x")
-  expect finger.board.show_page(1)
+test "an item that's alone on the last page has returned if it's dropped on a new one" {
+  (text, last) = each(("a | x", 1), ("x", 0), ("a | Work:x+y", 1))
+  var finger = Finger(text)
+  expect finger.board.show_page(last)
   finger.grab(center(0))
   finger.jump(right_edge)
   finger.wait(600ms)
+  finger.jump(each(right_edge, center(4)))
   expect finger.drop()
-    == Drop { outcome: :inserted, place: on_page(1, 0), arrangement: arranged("a | x") }
+    == Drop { outcome: :returned, place: on_page(last, 0), arrangement: arranged(text) }
+  expect finger.board.page() == last
 }
 
 test "the only page stays, even when it's emptied" {
