@@ -94,7 +94,7 @@ fn check_drop(edit board: Board, edit model: ModelDrag, point: Point, now: Durat
   after = dropped.arrangement
   expect board.arrangement == after and drawn(board) == after
   expect all_icons(after) == all_icons(start) and after.item_at(dropped.place) == held
-  if dropped.outcome is :returned { expect after == start }
+  expect (dropped.outcome is :returned) == (after == start)
   check_the_rest(after, start, held, board.layout)
   dropped.outcome
 }
