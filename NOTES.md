@@ -29,6 +29,6 @@
 - A drop at an edge lands in the page's gap, or if it has none, after its last item. On a full page it takes the last slot.
 - The edges run the height of the page's grid and outward without end. They never cover the dock or a slot's center.
 - A page that a drop empties is removed, unless it's the only one. Pages that were supplied empty stay.
-- An item that's alone on the last page, and is dropped on a new one, is `:inserted`, though it ends up where it began.
+- A drop is `:returned` whenever it changes nothing, as when the last page's only item is dropped on a new page.
 - An event that's earlier than one before it in the same drag counts as happening at that one's time.
 - One item is held at a time. Moves, ticks and drops with nothing held do nothing.

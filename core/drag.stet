@@ -210,7 +210,13 @@ pub fn Drag.finish(edit self) -> Drop {
   if arrangement.pages.is_empty() { arrangement.pages.push([]) }
   proof order.empty_page([[]], 0, @preview.held)
   @view.page = min(@view.page, arrangement.pages.size - 1)
-  Drop { outcome, place, arrangement }
+
+  // This step keeps the proof quick.
+  prove arrangement.groups_nothing_new(@preview.shown)
+
+  // The last page's only item is back where it began if it's put on a new page.
+  is_back = outcome is :inserted and place == @preview.origin and arrangement == @preview.start
+  Drop { outcome: if is_back { :returned } else { outcome }, place, arrangement }
 }
 
 // Moves the gap to where the item lands.

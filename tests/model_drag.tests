@@ -215,5 +215,6 @@ fn ModelDrag.land(edit self) -> (Outcome, Arrangement) {
   }
 
   if @gap == @held.place { return (:returned, @start) }
-  (:inserted, replaced(@screen().shown, marker, [@held.item]))
+  landed = replaced(@screen().shown, marker, [@held.item])
+  (if tidied(landed, @start) == @start { :returned } else { :inserted }, landed)
 }
