@@ -3,6 +3,10 @@
 ## Open questions
 - **What is fixed about the dock?** SPEC.md calls it fixed, and also says that it never exceeds its capacity. This package takes that to mean that the dock stays on screen as pages turn and has a fixed number of slots. Icons can be dragged into it and out of it.
 - **Should a supplied arrangement be mended?** An overfull page or a folder of one icon is refused, and isn't spilled or dissolved, so that nothing changes without a drag.
+- **Should a sweep be able to move the icon that it's aiming for?** Each slot that a fast pointer crosses is pushed at once, even by a corner, and that can shift the target. On a full page of 4 by 6, about one straight drag in ten ends over a different icon, and a pause groups with that one. Pushing only once the pointer slows would avoid it, but icons wouldn't make way during a sweep.
+- **Where should a drop at an edge land if no page has turned?** It lands in the gap or at the end of the page. So an icon that's brought up the left side, and dropped just left of the first icon, goes last. One that's dropped far beside the page lands on it too. It could take the nearest slot in that row, or return.
+- **Should an icon that's picked up inside an edge turn pages from there?** It doesn't while the pointer is perfectly still, but a tremor of one unit starts the wait, and letting go after the turn moves it to that page. The edge could be ignored until the pointer has left it once.
+- **Should a late event undo a pause?** If a frame's tick comes before pointer events that are older than it, the pointer seems to have rested, and a stall as long as `group_delay` can make a folder. Callers are told to pass those events first. Going by the events' own times would mean withdrawing a preview or a page turn that has been shown.
 
 ## Rules that must always hold
 1. I never lose an icon, and never get a second copy of one.
@@ -17,7 +21,7 @@
 ## Other rules
 - Items fill a page from its first slot, so one that's dropped on an empty slot goes after the last item.
 - The pointer's position decides what a drag is over, and not the middle of the held icon.
-- Speed is the farthest that the pointer has been from its latest point in the last 100 ms, divided by that time. It isn't rounded. Of several moves at one instant, only the last point counts.
+- Speed is the farthest that the pointer has been from its latest point in the last 100 ms, divided by that time. It isn't rounded. Each move is measured, even if several come at one instant, but later moves only look back to the last of those.
 - The wait to push an icon starts again while the pointer is still creeping toward its center.
 - A folder preview stays until the pointer leaves that center, however fast it moves inside it.
 - A new folder has an empty name. A dropped icon goes last in its folder.
@@ -29,6 +33,6 @@
 - A drop at an edge lands in the page's gap, or if it has none, after its last item. On a full page it takes the last slot.
 - The edges run the height of the page's grid and outward without end. They never cover the dock or a slot's center.
 - A page that a drop empties is removed, unless it's the only one. Pages that were supplied empty stay.
-- A drop is `:returned` whenever it changes nothing, as when the last page's only item is dropped on a new page.
+- The last page's only item is `:returned` if it's dropped on a new page, since that changes nothing.
 - An event that's earlier than one before it in the same drag counts as happening at that one's time.
 - One item is held at a time. Moves, ticks and drops with nothing held do nothing.

@@ -31,6 +31,17 @@ test "trembling in a center is a pause, and scrubbing there isn't" {
   expect (gesture.paused_center() == second) == is_pause
 }
 
+test "a fast move restarts the wait, even if another at the same instant takes it back" {
+  var gesture = start()
+  _ = gesture.go(150, 0s)
+  _ = gesture.go(160, 400ms)
+  _ = gesture.go(150, 400ms)
+  gesture.wait_until(899ms)
+  expect gesture.paused_center() is none
+  gesture.wait_until(900ms)
+  expect gesture.paused_center() == second
+}
+
 test "a slot is passed on the way out of it, and not on the way in" {
   var gesture = start()
   expect gesture.go(105, 10ms) != second
