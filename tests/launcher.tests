@@ -1,0 +1,16 @@
+// Drives a board in the layout of README.md's example, with the default settings.
+import springboard { Board, Grid, Layout, Point }
+import ../core/notation { arranged }
+
+pub const launcher = Layout {
+  page: Grid { columns: 4, rows: 6, slot_width: 90, slot_height: 100 },
+  dock: Grid { top: 640, columns: 4, slot_width: 90, slot_height: 100 },
+  folder: Grid { left: 45, top: 150, columns: 3, rows: 3, slot_width: 90, slot_height: 100 },
+}
+
+// The grab is at time 0.
+pub fn grabbed(text: Str, point: Point) -> Board {
+  var board = Board(launcher, arranged(text))
+  expect board.grab(point, 0s)
+  board
+}
