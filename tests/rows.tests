@@ -1,7 +1,11 @@
 // Movement makes way along the gap's row, and it takes a pause or a drop to reach any other.
-import springboard { Board, Point }
-import ../core/notation { arranged }
+import random
+import springboard { Board, Place, Point, Tile, Timing }
+import ../core/notation { arranged, on_page }
+import ./chance { any_layout, any_timing, crowded, next_delay, next_point, to_grab }
+import ./finger { Finger }
 import ./launcher { grabbed, launcher }
+import ./model_pointer { middle, rect_at }
 
 fn has_gap_at(board: Board, index: Size) -> Bool {
   board.scene().held?.gap == launcher.page.slot_rect(index)
@@ -24,4 +28,48 @@ test "the gap follows a movement along its own row" {
   expect has_gap_at(board, 1)
   board.move_to(Point(315, 50), 150ms)
   expect has_gap_at(board, 2)
+}
+
+test "a straight drag from any icon to any other groups those two" {
+  var finger = Finger {
+    board: Board(launcher, arranged("a b c d e f g h i j k l m n o p q r s t u v w x / y z")),
+  }
+
+  tiles = finger.board.scene().tiles + finger.board.scene().dock
+  (held, target) = (tiles[each(0..26)], tiles[each(0..26)])
+  if held == target { return }
+  finger.grab(middle(held.rect))
+  finger.slide(middle(target.rect), each(50ms, 400ms))
+  finger.wait(500ms)
+  dropped = finger.drop()
+  expect dropped.arrangement.get(dropped.place.slot)?.icons()
+    == target.item.icons() + held.item.icons()
+}
+
+test "a drag that never pauses moves nothing outside the row that it began in" (seed: u32) {
+  var rng = random.new(seed)
+  layout = any_layout(edit rng)
+  timing = any_timing(edit rng)
+  var board = Board(layout, crowded(edit rng, layout), Timing { ..timing, push_delay: 1h })
+  _ = board.open_folder(on_page(0, rng.below(6)).slot)
+  var point = to_grab(edit rng, board.scene(), layout), now = 0s
+  origin = board.place_at(point) else return
+  expect board.grab(point, now)
+  others = tiles_outside_row(board, origin)
+  for _ in 0..40 {
+    now += next_delay(edit rng, timing)
+    point = next_point(edit rng, point, layout, timing)
+    board.move_to(point, now)
+    expect tiles_outside_row(board, origin) == others
+  }
+}
+
+// These are on any page or in the dock. An icon in a folder has no row, so only the folder is left
+// out.
+fn tiles_outside_row(board: Board, origin: Place) -> List<Tile> {
+  var tiles = board.scene().dock
+  for page in 0..board.scene().page_count { tiles += board.page_tiles(page) }
+  if origin.in_folder is not none { return tiles.filter(tile => tile.place.slot != origin.slot) }
+  top = rect_at(board.layout, origin).top
+  tiles.filter(tile => tile.place.slot.area != origin.slot.area or tile.rect.top != top)
 }
