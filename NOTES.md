@@ -3,7 +3,6 @@
 ## Open questions
 - **What is fixed about the dock?** SPEC.md calls it fixed, and also says that it never exceeds its capacity. This package takes that to mean that the dock stays on screen as pages turn and has a fixed number of slots. Icons can be dragged into it and out of it.
 - **Should a supplied arrangement be mended?** An overfull page or a folder of one icon is refused, and isn't spilled or dissolved, so that nothing changes without a drag.
-- **Should a sweep be able to move the icon that it's aiming for?** Each slot that a fast pointer crosses is pushed at once, even by a corner, and that can shift the target. On a full page of 4 by 6, about one straight drag in ten ends over a different icon, and a pause groups with that one. Pushing only once the pointer slows would avoid it, but icons wouldn't make way during a sweep.
 - **Where should a drop at an edge land if no page has turned?** It lands in the gap or at the end of the page. So an icon that's brought up the left side, and dropped just left of the first icon, goes last. One that's dropped far beside the page lands on it too. It could take the nearest slot in that row, or return.
 - **Should an icon that's picked up inside an edge turn pages from there?** It doesn't while the pointer is perfectly still, but a tremor of one unit starts the wait, and letting go after the turn moves it to that page. The edge could be ignored until the pointer has left it once.
 - **Should a late event undo a pause?** If a frame's tick comes before pointer events that are older than it, the pointer seems to have rested, and a stall as long as `group_delay` can make a folder. Callers are told to pass those events first. Going by the events' own times would mean withdrawing a preview or a page turn that has been shown.
@@ -11,21 +10,25 @@
 ## Rules that must always hold
 1. I never lose an icon, and never get a second copy of one.
 2. No page, folder or dock holds more than it has room for.
-3. I only get a folder by pausing over an icon's center. Moving past an icon pushes it aside.
+3. I only get a folder by pausing over an icon's center. Moving past an icon in the gap's row pushes it aside.
 4. A folder that's down to one icon turns back into that icon.
 5. Icons that my drag spilled onto later pages come back when I move on.
 6. Nothing changes for good until I drop, and canceling puts everything back. A drop that returns the item leaves the arrangement as it was.
 7. My icon is grouped with the one that I paused over, and no other.
 8. The icons that I didn't drag keep their order and their folders.
+9. Without a pause or a drop, my drag pushes aside only items in the gap's row.
+10. An item that I could group with never moves while I stay over its center.
 
 ## Other rules
 - Items fill a page from its first slot, so one that's dropped on an empty slot goes after the last item.
 - The pointer's position decides what a drag is over, and not the middle of the held icon.
 - Speed is the farthest that the pointer has been from its latest point in the last 100 ms, divided by that time. It isn't rounded. Each move is measured, even if several come at one instant, but later moves only look back to the last of those.
+- An icon in the gap's row counts as moved past whichever way the pointer leaves it, even toward another row.
+- When a move sends the gap back to where the item came from, the gap's row for that move is the one that it went back to.
 - The wait to push an icon starts again while the pointer is still creeping toward its center.
 - A folder preview stays until the pointer leaves that center, however fast it moves inside it.
 - A new folder has an empty name. A dropped icon goes last in its folder.
-- Folders may sit in the dock, but not in each other. A full folder, or anything under a held folder, is pushed aside at once.
+- Folders may sit in the dock, but not in each other.
 - A full dock opens no gap, but its icons can still be grouped with.
 - An icon that leaves a folder and pauses over it again gets its old position, and the folder keeps its name.
 - While a folder is open, only its icons can be grabbed. It stays open after a drop inside it.

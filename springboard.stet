@@ -82,7 +82,8 @@ pub type Board {
     if old @drag is some(before) { @drag?.preview.origin == before.preview.origin }
   }
 
-  // While the pointer stays in a center, nothing moves, and only a fast move restarts its wait.
+  // While the pointer stays in a center, an item that offers a folder doesn't move, and only a fast
+  // move restarts its wait.
   claim every method {
     if old @drag is some(before) and @drag is some(drag) {
       drag.holds_still_since(before) and drag.gesture.is_timed_from(before.gesture)
@@ -254,9 +255,10 @@ pub fn Board.drop(edit self, point: Point, time: Duration) -> Drop? {
   // The pointer is still in the center. This step and the next keep the proof quick.
   prove if drag.gesture.zone is :center(slot) { layouts.is_in_center(@layout, slot, point) }
 
-  // What was paused over is still there.
-  prove if old @drag is some(before) and drag.gesture.paused_center() is not none {
+  // What was paused over is still there, unless it offered no folder.
+  prove if old @drag is some(before) and drag.gesture.paused_center() is some(slot) {
     drag.centered_item() == before.centered_item()
+      or (before.preview.offer_at(slot) is none and drag.centered_item() is none)
   }
 
   dropped = drag.finish()

@@ -1,7 +1,7 @@
 // One drag, from the grab to the drop. It applies what the gesture means to the preview.
 import ./arrangement { Area, Arrangement, Item, Place, Slot }
 import ./gesture { Gesture, Timing }
-import ./layout { Layout, Point, Rect, is_in_center, rect_of, slot_at, zone_at }
+import ./layout { Layout, Point, Rect, is_in_center, rect_of, share_a_row, slot_at, zone_at }
 import ./moves { can_group, is_grouping, is_inside }
 import ./order { keeps_the_rest }
 import ./preview { Offer, Preview, lift }
@@ -79,7 +79,10 @@ pub fn begin(
 
 pub fn Drag.wait_until(edit self, time: Duration) {
   @gesture.wait_until(time)
-  if @gesture.paused_rim() is some(slot) { @preview.push_aside(slot) }
+  if @gesture.paused_slot() is some(slot)
+      and (@gesture.zone is :rim(_) or @preview.offer_at(slot) is none) {
+    @preview.push_aside(slot)
+  }
 
   turns = @gesture.take_turns()
   if turns != 0 {
@@ -139,10 +142,18 @@ fn Drag.move_over_page(edit self, point: Point) {
   }
 
   @preview.enter(area)
-  if passed is some(slot) and slot.area == area { @preview.push_aside(slot) }
+  if passed is some(slot) and slot.area == area { @make_way(slot) }
 
   // An item only stands its ground if a pause over it could make a folder.
-  if zone.slot() is some(slot) and @preview.offer_at(slot) is none { @preview.push_aside(slot) }
+  if zone.slot() is some(slot) and @preview.offer_at(slot) is none { @make_way(slot) }
+}
+
+// A movement only pushes along the gap's row. Taking the gap to another row would shift all that
+// lies between, and that may be what the pointer is aiming for.
+fn Drag.make_way(edit self, slot: Slot) {
+  if @preview.gap.in_folder is none and share_a_row(@layout, slot, @preview.gap.slot) {
+    @preview.push_aside(slot)
+  }
 }
 
 // The held item stays under the pointer just as it was grabbed.
@@ -291,7 +302,6 @@ pub spec fn Drag.is_in_step(self) -> Bool {
   is_in_center(@layout, slot, @gesture.trail.point)
     and (slot.area is :dock or slot.area == :page(@view.page))
     and @preview.has_entered(slot.area)
-    and (@preview.offer_at(slot) is not none or @preview.is_pushed(slot))
 }
 
 // A gap that has left its origin is on the page, or in the dock, that the pointer is over. So the
@@ -304,11 +314,12 @@ spec fn Drag.has_gap_under_pointer(self) -> Bool {
   }
 }
 
-// Nothing has moved, if the pointer is still in the center that it was in. So the item that's there
-// when a pause ends was there when it began.
+// Nothing has moved, if the pointer is still in the center that it was in, unless that offered no
+// folder and now shows nothing. So an item that's there when a pause ends was there when it began.
 pub spec fn Drag.holds_still_since(self, before: Drag) -> Bool {
-  if @gesture.zone is :center(_) and @gesture.zone == before.gesture.zone {
+  if @gesture.zone is :center(slot) and @gesture.zone == before.gesture.zone {
     identical(@preview, before.preview)
+      or (before.preview.offer_at(slot) is none and @centered_item() is none)
   } else {
     true
   }

@@ -10,7 +10,7 @@ pub data Timing {
   pause_speed: Size = 50,
   // A pause this long over an icon's center offers a folder.
   group_delay: Delay = 500ms,
-  // A pause this long on an icon's rim pushes it aside.
+  // A pause this long on a rim, or in a center that offers no folder, brings the gap there.
   push_delay: Delay = 200ms,
   // A page turns each time that the pointer has been at an edge for this long.
   turn_delay: Delay = 600ms,
@@ -21,14 +21,16 @@ pub type Gesture {
   pub readonly trail: Trail,
   pub readonly zone: Zone = :outside,
   pub readonly now: Duration,
-  // When the wait for this zone's delay began.
+  // When the wait for a folder, or for a page to turn, began.
   pub readonly since: Duration,
+  // When the wait for a push began. In a center, a fast move restarts it even after the other ends.
+  pub readonly push_since: Duration,
   // On a rim, the square of the closest that the pointer has come to the slot's center.
   closest: Int? = none,
 }
 
 pub fn Gesture.new(point: Point, time: Duration, timing: Timing) -> Gesture {
-  Gesture { timing, trail: Trail(point), now: time, since: time }
+  Gesture { timing, trail: Trail(point), now: time, since: time, push_since: time }
 }
 
 // An earlier time counts as the latest one seen, because a platform's frames and its input events
@@ -58,9 +60,11 @@ pub fn Gesture.move_to(edit self, point: Point, zone: Zone, layout: Layout) -> S
   if zone != previous {
     @zone = zone
     @since = @now
+    @push_since = @now
     @closest = none
   }
 
+  if is_fast { @push_since = @now }
   match zone {
     // Once a folder is on offer, the wobble of a lifting finger mustn't withdraw it.
     :center(_) => if is_fast and @paused_center() is none { @since = @now }
@@ -69,8 +73,11 @@ pub fn Gesture.move_to(edit self, point: Point, zone: Zone, layout: Layout) -> S
       center = grid_of(layout, slot.area).slot_center(slot.index)
       distance = squared_distance(point, center)
       is_closer = if @closest is some(closest) { distance < closest } else { true }
-      if is_closer { @closest = distance }
-      if is_fast or is_closer { @since = @now }
+      if is_closer {
+        @closest = distance
+        @push_since = @now
+      }
+
       if is_fast and @trail.is_heading_away_from(center) { return slot }
     }
     :edge(_) | :outside => {}
@@ -84,9 +91,9 @@ pub fn Gesture.paused_center(self) -> Slot? {
   if @zone is :center(slot) and @now - @since >= @timing.group_delay { slot } else { none }
 }
 
-// The slot on whose rim the pointer has paused for long enough to push its icon.
-pub fn Gesture.paused_rim(self) -> Slot? {
-  if @zone is :rim(slot) and @now - @since >= @timing.push_delay { slot } else { none }
+// The slot over which the pointer has paused for long enough to push its item.
+pub fn Gesture.paused_slot(self) -> Slot? {
+  if @now - @push_since >= @timing.push_delay { @zone.slot() } else { none }
 }
 
 // Returns how many page turns have come due since the last call. Turns to the left are negative.

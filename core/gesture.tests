@@ -54,20 +54,20 @@ test "the wait on a rim starts when the pointer stops creeping inward" {
   var gesture = start()
   for step in 0..=15 {
     gesture.wait_until(step * 100ms)
-    expect gesture.paused_rim() is none
+    expect gesture.paused_slot() is none
     _ = gesture.go(100 + step, step * 100ms)
   }
 
   gesture.wait_until(1699ms)
-  expect gesture.paused_rim() is none
+  expect gesture.paused_slot() is none
   gesture.wait_until(1700ms)
-  expect gesture.paused_rim() == second and gesture.paused_center() is none
+  expect gesture.paused_slot() == second and gesture.paused_center() is none
 }
 
 test "a finger that trembles on a rim, and comes no closer, is pausing there" {
   var gesture = start()
   for step in 0..=31 { _ = gesture.go(110 - step % 2, step * 10ms) }
-  expect gesture.paused_rim() == second
+  expect gesture.paused_slot() == second
 }
 
 test "how close the pointer came on one rim doesn't count on the next" {
@@ -76,9 +76,9 @@ test "how close the pointer came on one rim doesn't count on the next" {
   _ = gesture.go(100, 100ms)
   _ = gesture.go(101, 250ms)
   gesture.wait_until(449ms)
-  expect gesture.paused_rim() is none
+  expect gesture.paused_slot() is none
   gesture.wait_until(450ms)
-  expect gesture.paused_rim() == second
+  expect gesture.paused_slot() == second
 }
 
 test "turns come due steadily at an edge, even if the pointer moves there" {

@@ -112,6 +112,12 @@ pub fn rect_of(layout: Layout, place: Place) -> Rect {
   }
 }
 
+// Each page has its own rows, and so does the dock.
+pub fn share_a_row(layout: Layout, a: Slot, b: Slot) -> Bool {
+  columns = grid_of(layout, a.area).columns
+  a.area == b.area and a.index / columns == b.index / columns
+}
+
 // The slot under a point while the given page is showing. The dock is in front of the page.
 pub fn slot_at(layout: Layout, point: Point, page: Size) -> Slot? {
   if layout.dock?.index_at(point) is some(index) { return Slot { area: :dock, index } }

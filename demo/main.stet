@@ -18,7 +18,8 @@ fn main() {
 
   hand.grab(edit board, dock_grid.slot_center(1))
   hand.slide(edit board, Point(170, 105))
-  show("Camera sweeps over Photos and pushes it aside, so Clock spills.", board)
+  hand.pause(edit board, 200ms)
+  show("Camera pauses off the center of Photos and pushes it aside, so Clock spills.", board)
 
   hand.slide(edit board, page_grid.slot_center(5))
   hand.pause(edit board, 600ms)

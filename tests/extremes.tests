@@ -75,6 +75,8 @@ test "the largest grids work from corner to corner" {
   expect board.grab(Point(-far, -far), 0s)
   last = grid.slot_center(grid.slot_count() - 1)
   board.move_to(last, 1us)
+  expect board.scene().held?.gap == grid.slot_rect(0)
+  board.tick(1s)
   expect board.scene().held?.gap == grid.slot_rect(1)
   expect board.drop(last, 1h)?.arrangement == arranged("a x")
 }

@@ -6,8 +6,8 @@ import springboard {
 }
 import ./model { icons_in, items_in, marked, marker, place_of, replaced, tidied, without }
 import ./model_pointer {
-  Sample, Spot, area_rects, arrival, covers, paused_on_rim, paused_over, rect_at, rects, slot_of,
-  slot_under, spot_at, swept_past,
+  Sample, Spot, area_rects, arrival, covers, paused_on_rim, paused_over, rect_at, rects,
+  rested_in_center, slot_of, slot_under, spot_at, swept_past,
 }
 
 // What's on the screen, during a drag or between drags.
@@ -86,6 +86,10 @@ fn ModelDrag.spot(self) -> Spot { @path[@path.size - 1].spot }
 pub fn ModelDrag.tick(edit self, time: Duration) {
   @now = max(@now, time)
   if paused_on_rim(@path, @now, @timing, @layout) is some(slot) { @push(slot) }
+  if rested_in_center(@path, @now, @timing) is some(slot) and @folder_at(slot) is none {
+    @push(slot)
+  }
+
   :edge(direction) = @spot() else return
   spare_pages = if @start.pages[@start.pages.size - 1].is_empty() { 0 } else { 1 }
   while @path[arrival(@path)].time + @timing.turn_delay * (@turns + 1) <= @now {
@@ -111,8 +115,14 @@ pub fn ModelDrag.move_to(edit self, point: Point, time: Duration) {
   area: Area? = if spot is :edge(_) { :page(@page) } else { slot_of(spot)?.area }
   if @open_folder is not none or area != @gap.slot.area { @gap = @held.place }
   @open_folder = none
-  if swept_past(@path, @timing, @layout) is some(slot) and slot.area == area { @push(slot) }
-  if slot_of(spot) is some(slot) and @folder_at(slot) is none { @push(slot) }
+  if swept_past(@path, @timing, @layout) is some(slot) and slot.area == area { @sweep(slot) }
+  if slot_of(spot) is some(slot) and @folder_at(slot) is none { @sweep(slot) }
+}
+
+// Pushes a slot only if it's level with the gap.
+fn ModelDrag.sweep(edit self, slot: Slot) {
+  is_level = rect_at(@layout, @gap).top == rect_at(@layout, Place { slot }).top
+  if @has_gap_in(slot.area) and is_level { @push(slot) }
 }
 
 // Puts the gap in a slot, or as near to it as the other items reach.

@@ -106,6 +106,17 @@ pub fn paused_over(path: [Sample], now: Duration, timing: Timing) -> Slot? {
   none
 }
 
+// The slot in whose center the pointer has been, with no fast move, for the whole push delay.
+pub fn rested_in_center(path: [Sample], now: Duration, timing: Timing) -> Slot? {
+  :center(slot) = path[path.size - 1].spot else return none
+  for at in arrival(path)..path.size {
+    is_recent = now < path[at].time + timing.push_delay
+    if is_recent and (at == arrival(path) or is_fast(path, at, timing)) { return none }
+  }
+
+  slot
+}
+
 // The slot on whose rim the pointer has been slow, and come no closer, for the whole delay.
 pub fn paused_on_rim(path: [Sample], now: Duration, timing: Timing, layout: Layout) -> Slot? {
   :rim(slot) = path[path.size - 1].spot else return none

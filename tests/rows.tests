@@ -3,7 +3,7 @@ import random
 import springboard { Board, Place, Point, Tile, Timing }
 import ../core/notation { arranged, on_page }
 import ./chance { any_layout, any_timing, crowded, next_delay, next_point, to_grab }
-import ./finger { Finger }
+import ./finger { Finger, drawn }
 import ./launcher { grabbed, launcher }
 import ./model_pointer { middle, rect_at }
 
@@ -28,6 +28,55 @@ test "the gap follows a movement along its own row" {
   expect has_gap_at(board, 1)
   board.move_to(Point(315, 50), 150ms)
   expect has_gap_at(board, 2)
+}
+
+test "a pause in an empty slot's center brings the gap to the end of the page" {
+  var board = grabbed("a b c d e", Point(45, 50))
+  board.move_to(Point(225, 350), 100ms)
+  board.tick(299ms)
+  expect has_gap_at(board, 0)
+  board.tick(300ms)
+  expect has_gap_at(board, 4) and drawn(board) == arranged("b c d e")
+}
+
+test "an item that offers no folder is pushed at once in the gap's row, and after a pause in another" {
+  (held, target) = each(("x", "1+2+3+4+5+6+7+8+9"), ("x+y", "t"), ("x+y", "t+u"))
+  var board = grabbed("{held} {target}", Point(45, 50))
+  board.move_to(Point(135, 50), 100ms)
+  expect has_gap_at(board, 1)
+
+  board = grabbed("{held} a b c {target}", Point(45, 50))
+  board.move_to(Point(45, 150), 100ms)
+  board.tick(299ms)
+  expect has_gap_at(board, 0)
+  board.tick(300ms)
+  expect has_gap_at(board, 4)
+}
+
+test "a fast move in a center restarts the wait for a push, whatever the group_delay, and a slow one doesn't" {
+  var board = Board(launcher, arranged("a b c d e"), Timing { group_delay: each(50ms, 500ms) })
+  expect board.grab(Point(45, 50), 0s)
+  board.move_to(Point(225, 350), 100ms)
+  board.move_to(Point(235, 350), 250ms)
+  board.move_to(Point(236, 350), 400ms)
+  board.tick(449ms)
+  expect has_gap_at(board, 0)
+  board.tick(450ms)
+  expect has_gap_at(board, 4)
+}
+
+test "once a pause has brought the gap to a row, movement makes way there and not in its old one" {
+  var board = grabbed("a b c d e f g h", Point(45, 50))
+  board.move_to(Point(45, 105), 100ms)
+  board.move_to(Point(175, 150), 300ms)
+  expect has_gap_at(board, 5)
+  board.move_to(Point(95, 50), 350ms)
+  expect has_gap_at(board, 5)
+}
+
+test "a drop on another row inserts there with no pause" {
+  var board = grabbed("a b c d e f g h", Point(45, 50))
+  expect board.drop(Point(135, each(105, 150)), 10ms)?.arrangement == arranged("b c d e f a g h")
 }
 
 test "a straight drag from any icon to any other groups those two" {

@@ -68,12 +68,14 @@ test "spilled icons are drawn on later pages until the drag moves on" {
   expect drawn(finger.board) == arranged("a b c d e f | g h i j k l")
 }
 
-test "the spare page is counted while it's showing, and has no gap until the pointer enters it" {
+test "the spare page is counted while it's showing, and has no gap until the pointer pauses on it" {
   var finger = holding("x a", center(0))
   finger.jump(right_edge)
   finger.wait(600ms)
   expect finger.board.scene().page_count == 2 and finger.board.scene().held?.gap is none
   finger.slide(center(4))
+  expect finger.board.scene().held?.gap is none
+  finger.wait(200ms)
   expect finger.board.scene().held?.gap == square(0, 0)
 }
 

@@ -112,6 +112,7 @@ test "an icon that's picked up in the dock keeps the dock's size over the page" 
   var finger = on_tablet("a / b x")
   finger.grab(Point(30, 500))
   finger.jump(second_center)
+  finger.wait(timing.push_delay)
   expect finger.board.scene().held == Held {
     item: :icon("x"),
     rect: Rect { left: 430, top: 30, width: 60, height: 120 },
