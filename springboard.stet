@@ -90,6 +90,26 @@ pub type Board {
     }
   }
 
+  // An item that the held icon could be grouped with stays while the pointer is over its center.
+  claim every method {
+    if old @drag is some(before)
+        and @drag is some(drag)
+        and drag.gesture.zone == before.gesture.zone
+        and before.centered_item() is some(target)
+        and before.preview.held is :icon(_)
+        and target.icons().size < @layout.capacity().folder {
+      drag.centered_item() == target
+    }
+  }
+
+  // Only a pause takes the gap to a new row.
+  claim every method {
+    if old @drag is some(before) and @drag is some(drag) {
+      (before.gesture.may_push_by(drag.gesture.now) or drag.has_kept_its_row(before.preview.gap))
+        and drag.gesture.is_push_timed_from(before.gesture)
+    }
+  }
+
   claim @view.is_of(@arrangement)
   claim if @drag is some(drag) {
     drag.preview.start == @arrangement

@@ -1,7 +1,9 @@
 // One drag, from the grab to the drop. It applies what the gesture means to the preview.
 import ./arrangement { Area, Arrangement, Item, Place, Slot }
 import ./gesture { Gesture, Timing }
-import ./layout { Layout, Point, Rect, is_in_center, rect_of, share_a_row, slot_at, zone_at }
+import ./layout {
+  Layout, Point, Rect, is_in_center, is_level, rect_of, share_a_row, slot_at, zone_at,
+}
 import ./moves { can_group, is_grouping, is_inside }
 import ./order { keeps_the_rest }
 import ./preview { Offer, Preview, lift }
@@ -41,6 +43,10 @@ pub type Drag {
   }
 
   claim every pub method { @gesture.is_timed_from(old @gesture) }
+  claim every pub method { @gesture.is_push_timed_from(old @gesture) }
+  claim every pub method except [finish] {
+    (old @gesture).may_push_by(@gesture.now) or @has_kept_its_row(old @preview.gap)
+  }
 
   // Only the drop can put the icon into a folder.
   claim every method except [finish, settle] {
@@ -132,6 +138,8 @@ fn Drag.close_folder(edit self) {
 
 fn Drag.move_over_page(edit self, point: Point) {
   claim if (old @view).open_folder is none and (old self).is_in_step() { @is_in_step() }
+  claim if (old self).is_in_step() { @holds_still_since(old self) }
+  claim @has_kept_its_row(old @preview.gap)
 
   zone = zone_at(@layout, point, @view.page)
   passed = @gesture.move_to(point, zone, @layout)
@@ -151,6 +159,9 @@ fn Drag.move_over_page(edit self, point: Point) {
 // A movement only pushes along the gap's row. Taking the gap to another row would shift all that
 // lies between, and that may be what the pointer is aiming for.
 fn Drag.make_way(edit self, slot: Slot) {
+  claim @preview.gap == old @preview.gap
+    or (@preview.has_gap_in(slot.area) and is_level(@layout, @preview.gap.slot, old @preview.gap))
+
   if @preview.gap.in_folder is none and share_a_row(@layout, slot, @preview.gap.slot) {
     @preview.push_aside(slot)
   }
@@ -323,6 +334,13 @@ pub spec fn Drag.holds_still_since(self, before: Drag) -> Bool {
   } else {
     true
   }
+}
+
+// The gap is in the row that it was in, or in the one that the item came from, or in a folder.
+pub spec fn Drag.has_kept_its_row(self, gap_before: Place) -> Bool {
+  @preview.gap.in_folder is not none
+    or is_level(@layout, @preview.gap.slot, gap_before)
+    or is_level(@layout, @preview.gap.slot, @preview.origin)
 }
 
 // The item that's shown in the slot whose center the pointer is in.

@@ -122,6 +122,22 @@ pub spec fn Gesture.is_timed_from(self, before: Gesture) -> Bool {
   @since == if @zone != before.zone or is_interrupted { @now } else { before.since }
 }
 
+// Whether the pointer has waited out the push delay over a slot, if it stays until the given time.
+pub spec fn Gesture.may_push_by(self, time: Duration) -> Bool {
+  @zone is :center(_) | :rim(_) and time - @push_since >= @timing.push_delay
+}
+
+// The wait for a push starts when the pointer enters a zone, and again at each fast move. A slow
+// move can only restart it on a rim.
+pub spec fn Gesture.is_push_timed_from(self, before: Gesture) -> Bool {
+  has_moved = @trail.point != before.trail.point
+  if @zone != before.zone or (has_moved and @trail.is_faster_than(@timing.pause_speed)) {
+    return @push_since == @now
+  }
+
+  @push_since == before.push_since or (has_moved and @zone is :rim(_) and @push_since == @now)
+}
+
 // It has taken in an event's point and time.
 pub spec fn Gesture.has_followed(self, before: Gesture, point: Point, time: Duration) -> Bool {
   @trail.point == point and @now == max(before.now, time)

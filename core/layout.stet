@@ -169,6 +169,14 @@ pub spec fn is_in_center(layout: Layout, slot: Slot, point: Point) -> Bool {
     and is_in_middle(y, grid.slot_height, layout.center_percent)
 }
 
+// The place is a slot in the same row as this one, on the same page or in the dock.
+pub spec fn is_level(layout: Layout, slot: Slot, place: Place) -> Bool {
+  columns = if slot.area is :dock { layout.dock?.columns else 1 } else { layout.page.columns }
+  place.in_folder is none
+    and place.slot.area == slot.area
+    and place.slot.index / columns == slot.index / columns
+}
+
 spec fn is_in_middle(offset: Int, extent: Int, percent: Int) -> Bool {
   -extent * percent <= 200 * (offset - extent / 2) <= extent * percent
 }

@@ -15,6 +15,11 @@ pub fn moved(before: Arrangement, from: Place, to: Place, capacity: Capacity) ->
     keeps_the_rest(after, before, held) and after.item_at(to) == held
   }
 
+  // It never lands beyond a hole.
+  claim if result is not none and to.in_folder is none and to.slot.index > 0 {
+    closed_up(before, from, to.slot.area, to.slot.index - 1) is not none
+  }
+
   // Where it lands, the other items move along to make room.
   claim if result is some(after) and to.in_folder is none {
     every index, item in after.items(to.slot.area) {

@@ -64,6 +64,12 @@ pub fn Preview.push_aside(edit self, slot: Slot) {
   claim if (old self).is_pushed(slot) { identical(self, old self) }
   claim @gap == old @gap or @has_gap_in(slot.area)
 
+  // Within an area, the gap goes toward the slot and never past it.
+  spec from = old @gap.slot.index
+  claim if (old self).has_gap_in(slot.area) {
+    min(from, slot.index) <= @gap.slot.index <= max(from, slot.index)
+  }
+
   @move_gap(@gap_for(slot))
 }
 
@@ -91,12 +97,11 @@ pub fn Preview.offer_at(self, slot: Slot) -> Offer? {
       and after.get(offer.place.slot) == :folder(offer.folder)
   }
 
-  // A loose icon is offered anything else that has room for it.
-  claim if @origin.in_folder is none
-      and @gap != Place { slot }
+  // An icon is offered anything else that has room for it.
+  claim if @gap != Place { slot }
       and @shown.get(slot) is some(target)
       and can_group(@held, target, @capacity) {
-    result is some(offer) and offer.place != @origin
+    result is some(offer) and (offer.place != @origin or @origin.in_folder is not none)
   }
 
   if @gap == Place { slot } { return none }
