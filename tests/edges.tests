@@ -1,7 +1,11 @@
 // Where a drop at an edge lands, and when the wait for a page turn starts.
-import springboard { Point }
-import ../core/notation { arranged }
+import random
+import springboard { Board, Point }
+import ../core/notation { arranged, on_page }
+import ./chance { any_layout, any_timing, crowded, next_delay, next_point, to_grab }
 import ./launcher { grabbed }
+import ./model { items_in, without }
+import ./model_pointer { Spot, nearest_slot, spot_at }
 
 test "a drop left of the first icon goes first, however far out it is and however long it waits" {
   point = Point(each(5, -200), 50)
@@ -16,4 +20,33 @@ test "a drop at an edge takes the nearest slot until the page turns, and then go
   var board = grabbed("a b c d e f g h | p q r s t", Point(45, 50))
   board.move_to(Point(355, 50), 100ms)
   expect board.drop(Point(355, 50), time)?.arrangement == arranged(after)
+}
+
+test "any drop at an edge that hasn't changed the page takes the nearest slot" (seed: u32) {
+  var rng = random.new(seed)
+  layout = any_layout(edit rng)
+  timing = any_timing(edit rng)
+  var board = Board(layout, crowded(edit rng, layout), timing)
+  var point = to_grab(edit rng, board.scene(), layout), now = 0s
+  if not board.grab(point, now) { return }
+  others = without(board.arrangement, board.scene().held?.item else panic("nothing is held"))
+  var spot = Spot.nothing, page_on_arrival: Size = 0
+  for _ in 0..40 {
+    from = point
+    now += next_delay(edit rng, timing)
+    point = next_point(edit rng, from, layout, timing)
+    board.move_to(point, now)
+    reached = spot_at(layout, board.page(), false, point)
+    if point != from and reached != spot {
+      spot = reached
+      page_on_arrival = board.page()
+    }
+
+    if spot is not :edge(_) or board.page() != page_on_arrival { continue }
+    nearest = nearest_slot(layout, board.page(), point)
+    var twin = copy board
+    dropped = twin.drop(point, now)
+    expect dropped?.place
+      == on_page(twin.page(), min(nearest.index, items_in(others, nearest.area).size))
+  }
 }

@@ -60,6 +60,16 @@ pub fn slot_under(layout: Layout, page: Size, point: Point) -> Slot? {
   none
 }
 
+// The page's slot that's closest to a point.
+pub fn nearest_slot(layout: Layout, page: Size, point: Point) -> Slot {
+  index = rects(layout.page).find_min_by(rect => squared(point, Point {
+    x: point.x.clamp(rect.left, rect.left + rect.width - 1),
+    y: point.y.clamp(rect.top, rect.top + rect.height - 1),
+  }))
+
+  Slot { area: :page(page), index: index else panic("a page has slots") }
+}
+
 // From front to back, there's an open folder, the dock, the centers, the edges and the rims.
 pub fn spot_at(layout: Layout, page: Size, is_folder_open: Bool, point: Point) -> Spot {
   if is_folder_open and rects(layout.folder).find_where(rect => covers(rect, point)) is some(at) {
