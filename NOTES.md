@@ -3,7 +3,6 @@
 ## Open questions
 - **What is fixed about the dock?** SPEC.md calls it fixed, and also says that it never exceeds its capacity. This package takes that to mean that the dock stays on screen as pages turn and has a fixed number of slots. Icons can be dragged into it and out of it.
 - **Should a supplied arrangement be mended?** An overfull page or a folder of one icon is refused, and isn't spilled or dissolved, so that nothing changes without a drag.
-- **Where should a drop at an edge land if no page has turned?** It lands in the gap or at the end of the page. So an icon that's brought up the left side, and dropped just left of the first icon, goes last. One that's dropped far beside the page lands on it too. It could take the nearest slot in that row, or return.
 - **Should an icon that's picked up inside an edge turn pages from there?** It doesn't while the pointer is perfectly still, but a tremor of one unit starts the wait, and letting go after the turn moves it to that page. The edge could be ignored until the pointer has left it once.
 - **Should a late event undo a pause?** If a frame's tick comes before pointer events that are older than it, the pointer seems to have rested, and a stall as long as `group_delay` can make a folder. Callers are told to pass those events first. Going by the events' own times would mean withdrawing a preview or a page turn that has been shown.
 
@@ -33,7 +32,7 @@
 - An icon that leaves a folder and pauses over it again gets its old position, and the folder keeps its name.
 - While a folder is open, only its icons can be grabbed. It stays open after a drop inside it.
 - The gap goes back to where the item came from when the page turns, or the pointer leaves the page or dock that it's in. A drop outside the slots and edges returns the item there.
-- A drop at an edge lands in the page's gap, or if it has none, after its last item. On a full page it takes the last slot.
+- A drop at an edge that has turned to a full page with no gap takes that page's last slot.
 - The edges run the height of the page's grid and outward without end. They never cover the dock or a slot's center.
 - A page that a drop empties is removed, unless it's the only one. Pages that were supplied empty stay.
 - The last page's only item is `:returned` if it's dropped on a new page, since that changes nothing.

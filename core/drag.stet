@@ -2,7 +2,8 @@
 import ./arrangement { Area, Arrangement, Item, Place, Slot }
 import ./gesture { Gesture, Timing }
 import ./layout {
-  Layout, Point, Rect, is_in_center, is_level, rect_of, share_a_row, slot_at, zone_at,
+  Layout, Point, Rect, is_in_center, is_level, nearest_index, rect_of, share_a_row, slot_at,
+  zone_at,
 }
 import ./moves { can_group, is_grouping, is_inside }
 import ./order { keeps_the_rest }
@@ -17,6 +18,8 @@ pub type Drag {
   pub readonly view: View,
   pub readonly gesture: Gesture,
   pub readonly preview: Preview,
+  // Whether the page that's showing has changed since the pointer entered the edge that it's at.
+  has_turned: Bool = false,
 }
   claim every method {
     @preview.start == old @preview.start and @preview.capacity == old @preview.capacity
@@ -92,7 +95,9 @@ pub fn Drag.wait_until(edit self, time: Duration) {
 
   turns = @gesture.take_turns()
   if turns != 0 {
-    @view.page = (@view.page + turns).clamp(0, @last_page())
+    page = (@view.page + turns).clamp(0, @last_page())
+    if page != @view.page { @has_turned = true }
+    @view.page = page
     @preview.enter(:page(@view.page))
   }
 }
@@ -142,6 +147,7 @@ fn Drag.move_over_page(edit self, point: Point) {
   claim @has_kept_its_row(old @preview.gap)
 
   zone = zone_at(@layout, point, @view.page)
+  if zone != @gesture.zone { @has_turned = false }
   passed = @gesture.move_to(point, zone, @layout)
   area: Area? = match zone {
     :center(slot) | :rim(slot) => slot.area
@@ -273,10 +279,13 @@ fn Drag.settle(edit self) -> Outcome {
     return if offer.folder.icons.size == 2 { :made_folder } else { :joined_folder }
   }
 
+  area: Area = :page(@view.page)
   match @gesture.zone {
     :center(slot) | :rim(slot) => @preview.push_aside(slot)
-    :edge(_) => if not @preview.has_gap_in(:page(@view.page)) {
-      @preview.push_aside(Slot { area: :page(@view.page), index: @preview.capacity.page - 1 })
+    :edge(_) => if not @has_turned {
+      @preview.push_aside(Slot { area, index: nearest_index(@layout.page, @gesture.trail.point) })
+    } else if not @preview.has_gap_in(area) {
+      @preview.push_aside(Slot { area, index: @preview.capacity.page - 1 })
     }
     :outside => {}
   }

@@ -86,6 +86,13 @@ pub fn Grid.index_at(self, point: Point) -> Size? {
   if column < @columns and row < @rows { row * @columns + column } else { none }
 }
 
+// The slot that's under a point, or else the one that's closest to it.
+pub fn nearest_index(grid: Grid, point: Point) -> Size {
+  column = ((point.x - grid.left) / grid.slot_width).clamp(0, grid.columns - 1)
+  row = ((point.y - grid.top) / grid.slot_height).clamp(0, grid.rows - 1)
+  row * grid.columns + column
+}
+
 pub fn Layout.capacity(self) -> Capacity {
   claim result.page == @page.rows * @page.columns
     and result.folder == @folder.rows * @folder.columns

@@ -3,6 +3,7 @@ import random
 import springboard { Board, Point }
 import ../core/notation { arranged, on_page }
 import ./chance { any_layout, any_timing, crowded, next_delay, next_point, to_grab }
+import ./finger { dock_center, holding, rim }
 import ./launcher { grabbed }
 import ./model { items_in, without }
 import ./model_pointer { Spot, nearest_slot, spot_at }
@@ -20,6 +21,24 @@ test "a drop at an edge takes the nearest slot until the page turns, and then go
   var board = grabbed("a b c d e f g h | p q r s t", Point(45, 50))
   board.move_to(Point(355, 50), 100ms)
   expect board.drop(Point(355, 50), time)?.arrangement == arranged(after)
+}
+
+test "a drop at an edge goes by the pointer's row and not the gap's, and spills a full page" {
+  (point, after) = each((Point(-5, 150), "a b c x d e | f"), (Point(305, 100), "a b c d e x | f"))
+  var finger = holding("a b c d e f / x", dock_center(0))
+  finger.jump(rim(1))
+  finger.wait(1s)
+  finger.jump(point)
+  expect finger.drop().arrangement == arranged(after)
+}
+
+test "a turn counts for as long as the pointer stays at that edge, and no longer" {
+  (by_way_of, after) =
+    each((Point(500, 350), "b | p q r s t a"), (Point(340, 50), "b | p q r a s t"))
+  var board = grabbed("a b | p q r s t", Point(45, 50))
+  board.move_to(Point(355, 50), 100ms)
+  board.move_to(by_way_of, 700ms)
+  expect board.drop(Point(355, 50), 710ms)?.arrangement == arranged(after)
 }
 
 test "any drop at an edge that hasn't changed the page takes the nearest slot" (seed: u32) {

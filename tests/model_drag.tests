@@ -6,8 +6,8 @@ import springboard {
 }
 import ./model { icons_in, items_in, marked, marker, place_of, replaced, tidied, without }
 import ./model_pointer {
-  Sample, Spot, area_rects, arrival, covers, paused_on_rim, paused_over, rect_at, rects,
-  rested_in_center, slot_of, slot_under, spot_at, swept_past,
+  Sample, Spot, area_rects, arrival, covers, nearest_slot, paused_on_rim, paused_over, rect_at,
+  rects, rested_in_center, slot_of, slot_under, spot_at, swept_past,
 }
 
 // What's on the screen, during a drag or between drags.
@@ -57,6 +57,8 @@ pub type ModelDrag {
   now: Duration,
   // How many times the page has turned since the pointer came to this edge.
   turns: Int = 0,
+  // The page that was showing when it came.
+  page_on_arrival: Size,
 }
 
 pub fn Screen.grab(self, timing: Timing, point: Point, time: Duration) -> ModelDrag? {
@@ -78,6 +80,7 @@ pub fn Screen.grab(self, timing: Timing, point: Point, time: Duration) -> ModelD
     open_folder: @open_folder,
     path: [Sample { point, time, spot: :nothing }],
     now: time,
+    page_on_arrival: @page,
   }
 }
 
@@ -105,7 +108,11 @@ pub fn ModelDrag.move_to(edit self, point: Point, time: Duration) {
   @tick(time)
   if point == @path[@path.size - 1].point { return }
   spot = spot_at(@layout, @page, @open_folder is not none, point)
-  if spot != @spot() { @turns = 0 }
+  if spot != @spot() {
+    @turns = 0
+    @page_on_arrival = @page
+  }
+
   @path.push(Sample { point, time: @now, spot })
   if spot is :in_folder(index) {
     @gap.in_folder = min(index, icons_in(@home()).size - 1)
@@ -220,7 +227,9 @@ fn ModelDrag.land(edit self) -> (Outcome, Arrangement) {
   }
 
   if slot_of(@spot()) is some(slot) { @push(slot) }
-  if @spot() is :edge(_) and not @has_gap_in(:page(@page)) {
+  if @spot() is :edge(_) and @page == @page_on_arrival {
+    @push(nearest_slot(@layout, @page, @path[@path.size - 1].point))
+  } else if @spot() is :edge(_) and not @has_gap_in(:page(@page)) {
     @push(Slot { area: :page(@page), index: rects(@layout.page).size - 1 })
   }
 
