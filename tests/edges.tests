@@ -69,3 +69,20 @@ test "any drop at an edge that hasn't changed the page takes the nearest slot" (
       == on_page(twin.page(), min(nearest.index, items_in(others, nearest.area).size))
   }
 }
+
+test "an icon that's picked up inside an edge stays where it is, though the finger trembles" {
+  var board = grabbed("a b c d e f g h | p q r s t", Point(350, 50))
+  board.move_to(Point(351, 50), 20ms)
+  expect board.drop(Point(351, 50), 700ms)?.outcome == :returned
+  expect board.arrangement == arranged("a b c d e f g h | p q r s t") and board.page() == 0
+}
+
+test "the wait for a turn starts once the pointer is more than half the edge width from the grab" {
+  var board = grabbed("a b c d e f g h | p q r s t", Point(350, 50))
+  board.move_to(Point(358, 50), 20ms)
+  board.move_to(Point(359, 50), 1000ms)
+  board.tick(1599ms)
+  expect board.page() == 0
+  board.tick(1600ms)
+  expect board.page() == 1
+}
