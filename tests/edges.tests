@@ -86,3 +86,22 @@ test "the wait for a turn starts once the pointer is more than half the edge wid
   board.tick(1600ms)
   expect board.page() == 1
 }
+
+test "no page turns while the pointer stays near the grab, wherever that is" (seed: u32) {
+  var rng = random.new(seed)
+  layout = any_layout(edit rng)
+  timing = any_timing(edit rng)
+  var board = Board(layout, crowded(edit rng, layout), timing), now = 0s
+  _ = board.show_page(rng.below(4))
+  _ = board.open_folder(on_page(board.page(), rng.below(6)).slot)
+  (page, start) = (board.page(), to_grab(edit rng, board.scene(), layout))
+  if not board.grab(start, now) { return }
+  reach = layout.edge_width / 2
+  for _ in 0..40 {
+    (x, y) = (rng.between(-reach, reach), rng.between(-reach, reach))
+    now += next_delay(edit rng, timing)
+    if x * x + y * y <= reach * reach { board.move_to(Point(start.x + x, start.y + y), now) }
+    board.tick(now)
+    expect board.page() == page
+  }
+}
