@@ -3,7 +3,6 @@
 ## Open questions
 - **What is fixed about the dock?** SPEC.md calls it fixed, and also says that it never exceeds its capacity. This package takes that to mean that the dock stays on screen as pages turn and has a fixed number of slots. Icons can be dragged into it and out of it.
 - **Should a supplied arrangement be mended?** An overfull page or a folder of one icon is refused, and isn't spilled or dissolved, so that nothing changes without a drag.
-- **Should an icon that's picked up inside an edge turn pages from there?** It doesn't while the pointer is perfectly still, but a tremor of one unit starts the wait, and letting go after the turn moves it to that page. The edge could be ignored until the pointer has left it once.
 - **Should a late event undo a pause?** If a frame's tick comes before pointer events that are older than it, the pointer seems to have rested, and a stall as long as `group_delay` can make a folder. Callers are told to pass those events first. Going by the events' own times would mean withdrawing a preview or a page turn that has been shown.
 
 ## Rules that must always hold
@@ -17,6 +16,7 @@
 8. The icons that I didn't drag keep their order and their folders.
 9. Without a pause or a drop, my drag pushes aside only items in the gap's row.
 10. An item that I could group with never moves while I stay over its center.
+11. Holding an item where I picked it up never turns the page, even if my finger trembles.
 
 ## Other rules
 - Items fill a page from its first slot, so one that's dropped on an empty slot goes after the last item.

@@ -14,7 +14,6 @@ pub data View { page: Size = 0, open_folder: Slot? = none }
 
 pub type Drag {
   pub readonly layout: Layout,
-  grabbed_at: Point,
   pub readonly view: View,
   pub readonly gesture: Gesture,
   pub readonly preview: Preview,
@@ -83,7 +82,7 @@ pub fn begin(
 ) -> Drag? {
   origin = try place_at(arrangement, view, layout, point)
   preview = try lift(arrangement, origin, layout.capacity())
-  Drag { layout, grabbed_at: point, view, gesture: Gesture(point, time, timing), preview }
+  Drag { layout, view, gesture: Gesture(point, time, timing), preview }
 }
 
 pub fn Drag.wait_until(edit self, time: Duration) {
@@ -179,8 +178,8 @@ pub fn Drag.held_rect(self) -> Rect {
   pointer = @gesture.trail.point
   Rect {
     ..rect,
-    left: rect.left + pointer.x - @grabbed_at.x,
-    top: rect.top + pointer.y - @grabbed_at.y,
+    left: rect.left + pointer.x - @gesture.grabbed_at.x,
+    top: rect.top + pointer.y - @gesture.grabbed_at.y,
   }
 }
 

@@ -18,6 +18,9 @@ pub data Timing {
 
 pub type Gesture {
   pub readonly timing: Timing,
+  pub readonly grabbed_at: Point,
+  // Whether the pointer has ever been far enough from there to turn a page.
+  pub readonly has_set_off: Bool = false,
   pub readonly trail: Trail,
   pub readonly zone: Zone = :outside,
   pub readonly now: Duration,
@@ -30,7 +33,14 @@ pub type Gesture {
 }
 
 pub fn Gesture.new(point: Point, time: Duration, timing: Timing) -> Gesture {
-  Gesture { timing, trail: Trail(point), now: time, since: time, push_since: time }
+  Gesture {
+    timing,
+    grabbed_at: point,
+    trail: Trail(point),
+    now: time,
+    since: time,
+    push_since: time,
+  }
 }
 
 // An earlier time counts as the latest one seen, because a platform's frames and its input events
@@ -64,6 +74,11 @@ pub fn Gesture.move_to(edit self, point: Point, zone: Zone, layout: Layout) -> S
     @closest = none
   }
 
+  if not @has_set_off and is_past_a_tremor(point, @grabbed_at, layout) {
+    @has_set_off = true
+    if zone is :edge(_) { @since = @now }
+  }
+
   if is_fast { @push_since = @now }
   match zone {
     // Once a folder is on offer, the wobble of a lifting finger mustn't withdraw it.
@@ -86,6 +101,11 @@ pub fn Gesture.move_to(edit self, point: Point, zone: Zone, layout: Layout) -> S
   if is_fast and previous.slot() != zone.slot() { previous.slot() } else { none }
 }
 
+// A finger may tremble by up to half the edge width. Both sides are squared, so nothing is rounded.
+fn is_past_a_tremor(point: Point, grabbed_at: Point, layout: Layout) -> Bool {
+  i128(squared_distance(point, grabbed_at)) * 4 > i128(layout.edge_width) * layout.edge_width
+}
+
 // The slot over whose center the pointer has paused for long enough to make a folder.
 pub fn Gesture.paused_center(self) -> Slot? {
   if @zone is :center(slot) and @now - @since >= @timing.group_delay { slot } else { none }
@@ -99,6 +119,7 @@ pub fn Gesture.paused_slot(self) -> Slot? {
 // Returns how many page turns have come due since the last call. Turns to the left are negative.
 pub fn Gesture.take_turns(edit self) -> Int {
   :edge(side) = @zone else return 0
+  if not @has_set_off { return 0 }
   turns = (@now - @since) / @timing.turn_delay
   @since += @timing.turn_delay * turns
   match side {

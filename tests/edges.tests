@@ -87,6 +87,16 @@ test "the wait for a turn starts once the pointer is more than half the edge wid
   expect board.page() == 1
 }
 
+test "a pointer that has been away can turn the page from where it was grabbed" {
+  var board = grabbed("a b c d | p", Point(350, 50))
+  board.move_to(Point(341, 50), 20ms)
+  board.move_to(Point(350, 50), 100ms)
+  board.tick(699ms)
+  expect board.page() == 0
+  board.tick(700ms)
+  expect board.page() == 1
+}
+
 test "no page turns while the pointer stays near the grab, wherever that is" (seed: u32) {
   var rng = random.new(seed)
   layout = any_layout(edit rng)

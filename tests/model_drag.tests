@@ -6,8 +6,8 @@ import springboard {
 }
 import ./model { icons_in, items_in, marked, marker, place_of, replaced, tidied, without }
 import ./model_pointer {
-  Sample, Spot, area_rects, arrival, covers, nearest_slot, paused_on_rim, paused_over, rect_at,
-  rects, rested_in_center, slot_of, slot_under, spot_at, swept_past,
+  Sample, Spot, area_rects, arrival, covers, departure, nearest_slot, paused_on_rim, paused_over,
+  rect_at, rects, rested_in_center, slot_of, slot_under, spot_at, swept_past,
 }
 
 // What's on the screen, during a drag or between drags.
@@ -94,8 +94,10 @@ pub fn ModelDrag.tick(edit self, time: Duration) {
   }
 
   :edge(direction) = @spot() else return
+  departed = departure(@path, @layout) else return
+  began = @path[max(arrival(@path), departed)].time
   spare_pages = if @start.pages[@start.pages.size - 1].is_empty() { 0 } else { 1 }
-  while @path[arrival(@path)].time + @timing.turn_delay * (@turns + 1) <= @now {
+  while began + @timing.turn_delay * (@turns + 1) <= @now {
     @turns += 1
     if 0 <= @page + direction < @start.pages.size + spare_pages {
       @page += direction

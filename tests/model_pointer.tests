@@ -100,6 +100,13 @@ pub fn arrival(path: [Sample]) -> Size {
   (path.find_last_where(sample => sample.spot != spot) else -1) + 1
 }
 
+// The first sample that's more than half the edge width from the grab.
+pub fn departure(path: [Sample], layout: Layout) -> Size? {
+  path.find_where(
+    sample => F64(squared(sample.point, path[0].point)).sqrt() > F64(layout.edge_width) / 2.0
+  )
+}
+
 // The slot in whose center the pointer has stayed since it was slow there for the whole delay.
 pub fn paused_over(path: [Sample], now: Duration, timing: Timing) -> Slot? {
   :center(slot) = path[path.size - 1].spot else return none

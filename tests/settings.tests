@@ -52,6 +52,16 @@ test "the edges follow the page's sides, from its top to its bottom" {
   expect finger.board.page() == if is_beside_page { turned_to } else { 1 }
 }
 
+test "a tremor reaches half of the caller's edge_width, in a straight line and unrounded" {
+  // Half is 12.5, and these are 12, 13, 12.4, 12.6 and 12.7 from the grab.
+  (x, y, page) = each((0, 12, 0), (0, 13, 1), (12, 3, 0), (12, 4, 1), (-9, -9, 1))
+  var finger = on_tablet("a b x | c")
+  finger.grab(Point(670, 110))
+  finger.jump(Point(670 + x, 110 + y))
+  finger.wait(910ms)
+  expect finger.board.page() == page
+}
+
 test "the caller's pause_speed divides a tremor from a movement" {
   (pause_speed, reach, is_pause) =
     each((120, 12, true), (120, 13, false), (20, 2, true), (20, 3, false), (0, 1, false))
