@@ -110,6 +110,14 @@ pub type Board {
     }
   }
 
+  // No page turns until the pointer has been more than half the edge width from the grab.
+  claim if @drag is some(drag) and not drag.gesture.has_set_off { drag.view.page == @view.page }
+  claim every method {
+    if old @drag is some(before) and @drag is some(drag) {
+      drag.gesture.only_sets_off_far_away(before.gesture, @layout.edge_width)
+    }
+  }
+
   claim @view.is_of(@arrangement)
   claim if @drag is some(drag) {
     drag.preview.start == @arrangement
@@ -193,6 +201,10 @@ pub fn Board.grab(edit self, point: Point, time: Duration) -> Bool {
   claim if result { @drag?.preview.origin == (old self).place_at(point) }
   claim if result {
     @drag?.gesture.zone is some(:outside) and @drag?.gesture.now == time
+  }
+
+  claim if result {
+    @drag?.gesture.grabbed_at == point and @drag?.gesture.has_set_off == false
   }
 
   if @is_dragging() { return false }

@@ -50,6 +50,12 @@ pub type Drag {
     (old @gesture).may_push_by(@gesture.now) or @has_kept_its_row(old @preview.gap)
   }
 
+  // The page only turns once the pointer has set off.
+  claim every method {
+    @gesture.only_sets_off_far_away(old @gesture, @layout.edge_width)
+  }
+  claim every method except [finish] { @gesture.has_set_off or @view.page == old @view.page }
+
   // Only the drop can put the icon into a folder.
   claim every method except [finish, settle] {
     if @preview.is_grouping() { (old @preview).is_grouping() }

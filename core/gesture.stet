@@ -159,6 +159,15 @@ pub spec fn Gesture.is_push_timed_from(self, before: Gesture) -> Bool {
   @push_since == before.push_since or (has_moved and @zone is :rim(_) and @push_since == @now)
 }
 
+// The pointer only sets off by going more than half the edge width from the grab, and that's for
+// good.
+pub spec fn Gesture.only_sets_off_far_away(self, before: Gesture, edge_width: Int) -> Bool {
+  (x, y) = (@trail.point.x - @grabbed_at.x, @trail.point.y - @grabbed_at.y)
+  is_far = 4 * (x * x + y * y) > edge_width * edge_width
+  @grabbed_at == before.grabbed_at
+    and (@has_set_off == before.has_set_off or (@has_set_off and is_far))
+}
+
 // It has taken in an event's point and time.
 pub spec fn Gesture.has_followed(self, before: Gesture, point: Point, time: Duration) -> Bool {
   @trail.point == point and @now == max(before.now, time)
