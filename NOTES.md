@@ -1,9 +1,7 @@
 # Notes
 
 ## Open questions
-- **What is fixed about the dock?** SPEC.md calls it fixed, and also says that it never exceeds its capacity. This package takes that to mean that the dock stays on screen as pages turn and has a fixed number of slots. Icons can be dragged into it and out of it.
-- **Should a supplied arrangement be mended?** An overfull page or a folder of one icon is refused, and isn't spilled or dissolved, so that nothing changes without a drag.
-- **Should a late event undo a pause?** If a frame's tick comes before pointer events that are older than it, the pointer seems to have rested, and a stall as long as `group_delay` can make a folder. Callers are told to pass those events first. Going by the events' own times would mean withdrawing a preview or a page turn that has been shown.
+- **Should a tremor have its own size?** It's half of `edge_width`, as the owner asked. So with an `edge_width` of 0 or 1 a finger has no room to tremble, and an icon that's picked up at the page's very side can turn the page after a move of one unit. A least distance, or a setting, would keep rule 11 there too.
 
 ## Rules that must always hold
 1. I never lose an icon, and never get a second copy of one.
@@ -19,6 +17,8 @@
 11. Holding an item where I picked it up never turns the page, even if my finger trembles.
 
 ## Other rules
+- The dock has a fixed place and size, and stays on screen as pages turn. Icons go into it and out of it.
+- A supplied arrangement that breaks a rule is refused, and is never mended by spilling or dissolving.
 - Items fill a page from its first slot, so one that's dropped on an empty slot goes after the last item.
 - The pointer's position decides what a drag is over, and not the middle of the held icon.
 - Speed is the farthest that the pointer has been from its latest point in the last 100 ms, divided by that time. It isn't rounded. Each move is measured, even if several come at one instant, but later moves only look back to the last of those.
@@ -37,4 +37,5 @@
 - A page that a drop empties is removed, unless it's the only one. Pages that were supplied empty stay.
 - The last page's only item is `:returned` if it's dropped on a new page, since that changes nothing.
 - An event that's earlier than one before it in the same drag counts as happening at that one's time.
+- A late event never undoes a pause or a page turn. Callers pass any waiting events before a tick.
 - One item is held at a time. Moves, ticks and drops with nothing held do nothing.
