@@ -22,7 +22,7 @@
 - Items fill a page from its first slot, so one that's dropped on an empty slot goes after the last item.
 - The pointer's position decides what a drag is over, and not the middle of the held icon.
 - Speed is the farthest that the pointer has been from its latest point in the last 100 ms, divided by that time. It isn't rounded. Each move is measured, even if several come at one instant, but later moves only look back to the last of those.
-- An icon in the gap's row counts as moved past whichever way the pointer leaves it, even toward another row.
+- A fast move passes one slot: the one that it's in, if it's off that slot's center and heading away, or else the one that it just left. That slot is pushed if it's in the gap's row, even when the pointer has left it for another row of the same page or dock.
 - When a move sends the gap back to where the item came from, the gap's row for that move is the one that it went back to.
 - The wait to push an icon starts again while the pointer is still creeping toward its center.
 - A folder preview stays until the pointer leaves that center, however fast it moves inside it.

@@ -30,6 +30,13 @@ test "the gap follows a movement along its own row" {
   expect has_gap_at(board, 2)
 }
 
+test "an icon in the gap's row is pushed when the pointer leaves it for another row" {
+  var board = grabbed("a b c d e f g h", Point(45, 50))
+  board.move_to(Point(135, 50), 50ms)
+  board.move_to(Point(135, 150), 100ms)
+  expect has_gap_at(board, 1)
+}
+
 test "a pause in an empty slot's center brings the gap to the end of the page" {
   var board = grabbed("a b c d e", Point(45, 50))
   board.move_to(Point(225, 350), 100ms)
@@ -39,7 +46,7 @@ test "a pause in an empty slot's center brings the gap to the end of the page" {
   expect has_gap_at(board, 4) and drawn(board) == arranged("b c d e")
 }
 
-test "an item that offers no folder is pushed at once in the gap's row, and after a pause in another" {
+test "what offers no folder is pushed at once in the gap's row, and after a pause in another" {
   (held, target) = each(("x", "1+2+3+4+5+6+7+8+9"), ("x+y", "t"), ("x+y", "t+u"))
   var board = grabbed("{held} {target}", Point(45, 50))
   board.move_to(Point(135, 50), 100ms)
@@ -53,7 +60,7 @@ test "an item that offers no folder is pushed at once in the gap's row, and afte
   expect has_gap_at(board, 4)
 }
 
-test "a fast move in a center restarts the wait for a push, whatever the group_delay, and a slow one doesn't" {
+test "only a fast move restarts the wait for a push in a center, whatever the group_delay" {
   var board = Board(launcher, arranged("a b c d e"), Timing { group_delay: each(50ms, 500ms) })
   expect board.grab(Point(45, 50), 0s)
   board.move_to(Point(225, 350), 100ms)
