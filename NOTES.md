@@ -1,20 +1,24 @@
 # Notes
 
 ## Open questions
-- **Should a tremor have its own size?** It's half of `edge_width`, as the owner asked. So with an `edge_width` of 0 or 1 a finger has no room to tremble, and an icon that's picked up at the page's very side can turn the page after a move of one unit. A least distance, or a setting, would keep rule 11 there too.
+- **May an add name a slot on the new page that a drag has turned to?** The ticket says that an add can fill that page, and also that changes and a cancel leave what they would have with no drag. With no drag the page doesn't exist, so naming it is refused. A default add or a spill does fill it.
 
 ## Rules that must always hold
-1. I never lose an icon, and never get a second copy of one.
+A *change* is an add, a remove or a rename.
+
+1. The board has exactly the icons that I supplied or added and haven't removed, and one copy of each.
 2. No page, folder or dock holds more than it has room for.
 3. I only get a folder by pausing over an icon's center. Moving past an icon in the gap's row pushes it aside.
 4. A folder that's down to one icon turns back into that icon.
 5. Icons that my drag spilled onto later pages come back when I move on.
-6. Nothing changes for good until I drop, and canceling puts everything back. A drop that returns the item leaves the arrangement as it was.
-7. My icon is grouped with the one that I paused over, and no other.
-8. The icons that I didn't drag keep their order and their folders.
+6. My drag alters nothing for good until I drop, and canceling puts back all that it moved. A drop that returns the item leaves the arrangement as it was.
+7. My icon is grouped with the one that I paused over, and no other, even if a change slides one under my finger.
+8. The icons that I didn't drag, add or remove keep their order and their folders.
 9. Without a pause or a drop, my drag pushes aside only items in the gap's row.
-10. An item that I could group with never moves while I stay over its center.
-11. Holding an item where I picked it up never turns the page, even if my finger trembles.
+10. An item that I could group with never moves while I stay over its center, unless a change moves it.
+11. Holding an item where I picked it up never turns the page, even if my finger trembles by up to half the edge width. A change may renumber or remove the page.
+12. A drag never undoes a change. Changes and then a cancel leave just what those changes would have left with no drag.
+13. A change happens whole, or is refused with the reason and alters nothing.
 
 ## Other rules
 - The dock has a fixed place and size, and stays on screen as pages turn. Icons go into it and out of it.
@@ -39,3 +43,23 @@
 - An event that's earlier than one before it in the same drag counts as happening at that one's time.
 - A late event never undoes a pause or a page turn. Callers pass any waiting events before a tick.
 - One item is held at a time. Moves, ticks and drops with nothing held do nothing.
+
+### Changes
+- An added icon goes last on the first page that has room, or else on a new last page. If I name a slot, the icons go in from there with the usual spill, and a slot past the last item means just after it. If I name a folder, they go last in it. Adding never makes a folder.
+- A removed icon's page, dock or folder closes up, and nothing comes back from later pages. A folder that's left with no icons goes. A page that this empties is removed, but one page always remains.
+- A change is refused if an icon is listed twice, is already there or isn't there to remove, the dock or folder lacks room, the page doesn't exist, or the slot holds no folder.
+- A long list costs about as much as making a new board.
+- The same page stays showing, even if its number changes. If it's removed, the next shows, or else the last.
+- An open folder stays open wherever it moves, and closes if it dissolves or goes. The page doesn't turn to follow it.
+- If several reasons apply, a refusal gives a repeat in the list first, then the first listed icon that's at fault, and then the destination.
+- An empty list changes nothing, but its destination still has to exist.
+
+### Changes during a drag
+- A change is saved at once. It goes by the slots and room of the saved arrangement, where the held item still has its place.
+- The held item is drawn just where it was, at the same size. It now comes from wherever the change has put it, which is its folder's slot if that dissolved.
+- A held folder takes the change too. If it dissolves, I hold its last icon. If all that I hold is removed, the drag ends as with a cancel.
+- A gap where the item came from moves with that place. Any other keeps its slot, or follows the last item if there are now too few. It goes back to where the item came from if its page is removed, its folder dissolves or its dock is now full. A dock always has room for the gap of its own item.
+- If what I hold, or what's drawn in the slot under my pointer, differs in any way, any preview goes, and the waits for a folder and a push start again at the drag's latest time. A gap differs from an empty slot. The wait for a page turn goes on.
+- After a change the pointer is over whatever is now under it, even if it hasn't moved since the grab, or a folder was covering that.
+- The new page that I've turned to stays showing, and an add can fill it. If every page is emptied, the one that's showing is the one that remains.
+- If a change removes the page that's showing while I'm at an edge, a drop there lands as it does after a turn.
