@@ -59,7 +59,7 @@ pub fn can_group(item: Item, target: Item, capacity: Capacity) -> Bool {
   item is :icon(_) and target.icons().size < capacity.folder
 }
 
-fn items_to_edit(arrangement: Arrangement, area: Area) -> edit List<Item> {
+pub fn items_to_edit(arrangement: Arrangement, area: Area) -> edit List<Item> {
   match area {
     :page(number) => arrangement.pages[number]
     :dock => arrangement.dock

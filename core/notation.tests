@@ -18,7 +18,9 @@ fn item_of(word: Str) -> Item {
   }
 }
 
-fn icons_of(text: Str) -> List<Text> { text.replace("+", " ").words().map(icon => "{icon}") }
+fn icons_of(text: Str) -> List<Text> { listed(text.replace("+", " ")) }
+
+pub fn listed(text: Str) -> List<Text> { text.words().map(icon => "{icon}") }
 
 pub fn on_page(number: Size, index: Size, in_folder: Size? = none) -> Place {
   Place { slot: Slot { area: :page(number), index }, in_folder }

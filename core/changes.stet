@@ -1,0 +1,145 @@
+// Adding, removing and renaming in an arrangement. Nothing here knows about drags or the screen.
+import ./arrangement { Arrangement, Capacity, Folder, Icon, Item, Slot }
+import ./moves { items_to_edit }
+
+// Where added icons go.
+pub type Destination =
+  // Each goes last on the first page that has room, or else on a new last page.
+  | first_room
+  // They go in from this slot, or just after the last item if the slot is beyond that.
+  | slot(Slot)
+  // They go last in the folder that this slot holds.
+  | folder(Slot)
+
+// Why a change was refused.
+pub type ChangeError =
+  | listed_twice(Icon)
+  | already_there(Icon)
+  | no_room_in_dock
+  | no_room_in_folder
+  | no_such_page(Size)
+  | not_a_folder
+
+ChangeError is Shown {
+  fn text(self) -> Text {
+    match self {
+      :listed_twice(icon) => "the icon {icon} is listed twice"
+      :already_there(icon) => "the icon {icon} is already there"
+      :no_room_in_dock => "the dock lacks room"
+      :no_room_in_folder => "the folder lacks room"
+      :no_such_page(page) => "page {page} doesn't exist"
+      :not_a_folder => "the slot holds no folder"
+    }
+  }
+}
+
+pub fn added(before: Arrangement, icons: [Icon], to: Destination, capacity: Capacity) -> Arrangement
+    fails ChangeError {
+  present = found_among(before, distinct(icons))
+  for icon in icons {
+    if present.has(icon) { fail :already_there(icon) }
+  }
+
+  var after = before
+  match to {
+    :first_room => fill_pages(edit after.pages, loose(icons), capacity)
+    :slot(slot) => insert_from(edit after, loose(icons), slot, capacity)
+    :folder(slot) => {
+      var folder = folder_in(before, slot)
+      if folder.icons.size + icons.size > capacity.folder { fail :no_room_in_folder }
+      folder.icons.extend(icons)
+      items_to_edit(edit after, slot.area)[slot.index] = :folder(folder)
+    }
+  }
+
+  after
+}
+
+fn distinct(icons: [Icon]) -> Set<Icon> fails ChangeError {
+  var listed = Set<Icon>()
+  for icon in icons {
+    if listed.has(icon) { fail :listed_twice(icon) }
+    listed.add(icon)
+  }
+
+  listed
+}
+
+// Those of the listed icons that are in the arrangement.
+fn found_among(arrangement: Arrangement, listed: Set<Icon>) -> Set<Icon> {
+  var found = Set<Icon>()
+  for page in arrangement.pages { add_found(page, listed, edit found) }
+  add_found(arrangement.dock, listed, edit found)
+  found
+}
+
+fn add_found(items: [Item], listed: Set<Icon>, edit found: Set<Icon>) {
+  for item in items {
+    for icon in item.icons() {
+      if listed.has(icon) { found.add(icon) }
+    }
+  }
+}
+
+fn folder_in(arrangement: Arrangement, slot: Slot) -> Folder fails ChangeError {
+  if slot.area is :page(number) and number >= arrangement.pages.size { fail :no_such_page(number) }
+  some(:folder(folder)) = arrangement.get(slot) else fail :not_a_folder
+  folder
+}
+
+fn loose(icons: [Icon]) -> List<Item> { icons.map(icon => Item.icon(icon)) }
+
+fn fill_pages(edit pages: List<List<Item>>, items: [Item], capacity: Capacity) {
+  var placed = 0
+  for edit page in pages {
+    end = min(placed + capacity.page - page.size, items.size)
+    page.extend(items[placed..end])
+    placed = end
+  }
+
+  add_pages(edit pages, items[placed..], capacity)
+}
+
+fn insert_from(
+  edit arrangement: Arrangement,
+  take items: List<Item>,
+  slot: Slot,
+  capacity: Capacity,
+) fails ChangeError {
+  at = min(slot.index, arrangement.items(slot.area).size)
+  match slot.area {
+    :page(number) => {
+      if number >= arrangement.pages.size { fail :no_such_page(number) }
+      arrangement.pages[number].replace_range(at, at, items)
+      arrangement.pages = spilled(arrangement.pages, capacity)
+    }
+    :dock => {
+      if arrangement.dock.size + items.size > capacity.dock { fail :no_room_in_dock }
+      arrangement.dock.replace_range(at, at, items)
+    }
+  }
+}
+
+// Each page passes what it can't hold to the front of the next. The items wait in one queue, since
+// handing a long overflow from page to page would take quadratic time.
+fn spilled(pages: [List<Item>], capacity: Capacity) -> List<List<Item>> {
+  var after = List<List<Item>>(), queue = List<Item>(), placed = 0
+  for page in pages {
+    queue.extend(page)
+    end = min(placed + capacity.page, queue.size)
+    after.push(copy queue[placed..end])
+    placed = end
+  }
+
+  add_pages(edit after, queue[placed..], capacity)
+  after
+}
+
+fn add_pages(edit pages: List<List<Item>>, items: [Item], capacity: Capacity) {
+  var placed = 0
+  while placed < items.size {
+    end = min(placed + capacity.page, items.size)
+    pages.push(copy items[placed..end])
+    placed = end
+  }
+}
