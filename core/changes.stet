@@ -15,6 +15,7 @@ pub type Destination =
 pub type ChangeError =
   | listed_twice(Icon)
   | already_there(Icon)
+  | not_there(Icon)
   | no_room_in_dock
   | no_room_in_folder
   | no_such_page(Size)
@@ -25,6 +26,7 @@ ChangeError is Shown {
     match self {
       :listed_twice(icon) => "the icon {icon} is listed twice"
       :already_there(icon) => "the icon {icon} is already there"
+      :not_there(icon) => "the icon {icon} isn't there to remove"
       :no_room_in_dock => "the dock lacks room"
       :no_room_in_folder => "the folder lacks room"
       :no_such_page(page) => "page {page} doesn't exist"
@@ -33,7 +35,10 @@ ChangeError is Shown {
   }
 }
 
-pub fn added(before: Arrangement, icons: [Icon], to: Destination, capacity: Capacity) -> Arrangement
+// The arrangement after a change, and whether each of the pages from before it is still there.
+pub data Change { after: Arrangement, kept_pages: List<Bool> }
+
+pub fn added(before: Arrangement, icons: [Icon], to: Destination, capacity: Capacity) -> Change
     fails ChangeError {
   present = found_among(before, distinct(icons))
   for icon in icons {
@@ -52,7 +57,32 @@ pub fn added(before: Arrangement, icons: [Icon], to: Destination, capacity: Capa
     }
   }
 
-  after
+  Change { after, kept_pages: List.filled(before.pages.size, true) }
+}
+
+pub fn removed(before: Arrangement, icons: [Icon]) -> Change fails ChangeError {
+  present = found_among(before, distinct(icons))
+  for icon in icons {
+    if not present.has(icon) { fail :not_there(icon) }
+  }
+
+  var pages = List<List<Item>>(), kept_pages = List<Bool>()
+  for page in before.pages {
+    rest = items_without(page, present)
+    is_kept = page.is_empty() or not rest.is_empty()
+    kept_pages.push(is_kept)
+    if is_kept { pages.push(rest) }
+  }
+
+  if pages.is_empty() { pages.push([]) }
+  Change { after: Arrangement { pages, dock: items_without(before.dock, present) }, kept_pages }
+}
+
+pub fn renamed(before: Arrangement, slot: Slot, name: Str) -> Change fails ChangeError {
+  folder = folder_in(before, slot)
+  var after = before
+  items_to_edit(edit after, slot.area)[slot.index] = :folder(Folder { ..folder, name })
+  Change { after, kept_pages: List.filled(before.pages.size, true) }
 }
 
 fn distinct(icons: [Icon]) -> Set<Icon> fails ChangeError {
@@ -85,6 +115,30 @@ fn folder_in(arrangement: Arrangement, slot: Slot) -> Folder fails ChangeError {
   if slot.area is :page(number) and number >= arrangement.pages.size { fail :no_such_page(number) }
   some(:folder(folder)) = arrangement.get(slot) else fail :not_a_folder
   folder
+}
+
+fn items_without(items: [Item], gone: Set<Icon>) -> List<Item> {
+  var rest = List<Item>()
+  for item in items {
+    if item_without(item, gone) is some(left) { rest.push(left) }
+  }
+
+  rest
+}
+
+// A folder's last icon stands on its own.
+fn item_without(item: Item, gone: Set<Icon>) -> Item? {
+  match item {
+    :icon(icon) => if gone.has(icon) { none } else { item }
+    :folder(folder) => {
+      icons = folder.icons.filter(icon => not gone.has(icon))
+      match icons {
+        [] => none
+        [last] => :icon(last)
+        else => :folder(Folder { name: folder.name, icons })
+      }
+    }
+  }
 }
 
 fn loose(icons: [Icon]) -> List<Item> { icons.map(icon => Item.icon(icon)) }

@@ -3,7 +3,7 @@ import ./notation { arranged, in_dock, listed, on_page }
 const small = Capacity { page: 3, dock: 2, folder: 3 }
 
 fn adding(text: Str, icons: Str, to: Destination = :first_room) -> Arrangement {
-  added(arranged(text), listed(icons), to, small)
+  added(arranged(text), listed(icons), to, small).after
 }
 
 test "each added icon goes last on the first page that has room, or else on a new one" {
@@ -52,4 +52,39 @@ test "an add that's refused says why" {
   var refusal = ""
   _ = adding("a x+y / z", icons, to) catch e { refusal = e.text() }
   expect refusal == message
+}
+
+fn removing(text: Str, icons: Str) -> Arrangement { removed(arranged(text), listed(icons)).after }
+
+test "a page, dock or folder closes up, and nothing comes back from later pages" {
+  expect removing("a b Work:x+y+w | c / d e", "y d a") == arranged("b Work:x+w | c / e")
+}
+
+test "a folder that's left with one icon dissolves, and one that's left with none goes" {
+  expect removing("Work:x+y+w a / Play:p+q b", "x w p q") == arranged("y a / b")
+}
+
+test "only a page that the removal empties is removed, and one page always remains" {
+  change = removed(arranged("a | | x+y | b c"), listed("a b x y"))
+  expect change.after == arranged("| c") and change.kept_pages == [false, true, false, true]
+  expect removing("a | b / z", "a b") == arranged("/ z")
+  expect removing("a | | b", "") == arranged("a | | b")
+}
+
+test "a removal that's refused says why" {
+  (icons, message) = each(
+    ("p a a", "the icon a is listed twice"),
+    ("a Work p", "the icon Work isn't there to remove"),
+  )
+  var refusal = ""
+  _ = removing("a Work:x+y", icons) catch e { refusal = e.text() }
+  expect refusal == message
+}
+
+test "only a folder can be renamed, and any name will do" {
+  before = arranged("a Work:x+y / Play:p+q")
+  expect renamed(before, in_dock(0).slot, "Work").after == arranged("a Work:x+y / Work:p+q")
+  expect renamed(before, on_page(0, 1).slot, "").after == arranged("a x+y / Play:p+q")
+  expect renamed(before, each(on_page(0, 0), on_page(0, 2)).slot, "Home") fails :not_a_folder
+  expect renamed(before, on_page(1, 0).slot, "Home") fails :no_such_page(1)
 }
