@@ -6,6 +6,7 @@
 pub module
 
 import ./core/arrangement as arrangements
+import ./core/changes { Change }
 import ./core/drag as drags { Drag, View }
 import ./core/gesture
 import ./core/layout as layouts
@@ -23,6 +24,10 @@ pub type Capacity = arrangements.Capacity
 pub type Area = arrangements.Area
 pub type Slot = arrangements.Slot
 pub type Place = arrangements.Place
+
+// Where added icons go, and why a change was refused.
+pub type Destination = changes.Destination
+pub type ChangeError = changes.ChangeError
 
 // Where it goes on the screen, and how a drag feels.
 pub type Point = layouts.Point
@@ -50,26 +55,29 @@ pub type Outcome = drags.Outcome
 pub type Board {
   pub readonly layout: Layout,
   timing: Timing,
-  // As of the last drop. A drag in progress doesn't change it, so it's always safe to save.
+  // As of the last drop or change. A drag in progress doesn't alter it, so it's always safe to
+  // save.
   pub readonly arrangement: Arrangement,
   view: View = View {},
   drag: Drag? = none,
 }
-  // No icon is repeated, and none is ever lost or gained.
+  // No icon is repeated, and none is lost or gained unless the caller removes or adds it.
   claim every icon: Icon { @arrangement.copies(icon) <= 1 }
-  claim every method {
+  claim every method except [add, remove] {
     every icon: Icon { @arrangement.copies(icon) == (old @arrangement).copies(icon) }
   }
 
   // Nothing is over its capacity, and every folder has at least two icons.
   claim @arrangement.fits(@layout.capacity())
 
-  // Only a drop changes the arrangement.
-  claim every method except [drop] { @arrangement == old @arrangement }
+  // Only a drop or a change alters the arrangement.
+  claim every method except [drop, add, remove, rename] { @arrangement == old @arrangement }
 
   // Nor does anything else in a drag change the page or the folder that a cancel goes back to.
-  claim every method except [drop, show_page, open_folder, close_folder] { @view == old @view }
-  claim every method except [drop] {
+  claim every method except [drop, show_page, open_folder, close_folder, add, remove] {
+    @view == old @view
+  }
+  claim every method except [drop, add, remove] {
     if (old self).is_dragging() { @view == old @view }
   }
 
@@ -305,6 +313,37 @@ pub fn Board.cancel(edit self) {
   claim not @is_dragging()
 
   @drag = none
+}
+
+// Adds icons, in order. This and the next two are the changes. Each is saved at once, or else fails
+// and alters nothing.
+pub fn Board.add(edit self, icons: [Icon], to: Destination = :first_room) fails ChangeError {
+  claim never panics
+
+  self = changed(self, changes.added(@arrangement, icons, to, @layout.capacity()))
+}
+
+// Removes icons, wherever they are.
+pub fn Board.remove(edit self, icons: [Icon]) fails ChangeError {
+  claim never panics
+
+  self = changed(self, changes.removed(@arrangement, icons))
+}
+
+// Renames the folder that a slot holds.
+pub fn Board.rename(edit self, slot: Slot, name: Str) fails ChangeError {
+  claim never panics
+
+  self = changed(self, changes.renamed(@arrangement, slot, name))
+}
+
+fn changed(board: Board, take change: Change) -> Board {
+  Board {
+    layout: board.layout,
+    timing: board.timing,
+    view: board.view.after(change, board.arrangement),
+    arrangement: change.after,
+  }
 }
 
 // Everything that's on the screen now.

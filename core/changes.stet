@@ -1,5 +1,5 @@
 // Adding, removing and renaming in an arrangement. Nothing here knows about drags or the screen.
-import ./arrangement { Arrangement, Capacity, Folder, Icon, Item, Slot }
+import ./arrangement { Area, Arrangement, Capacity, Folder, Icon, Item, Place, Slot }
 import ./moves { items_to_edit }
 
 // Where added icons go.
@@ -83,6 +83,43 @@ pub fn renamed(before: Arrangement, slot: Slot, name: Str) -> Change fails Chang
   var after = before
   items_to_edit(edit after, slot.area)[slot.index] = :folder(Folder { ..folder, name })
   Change { after, kept_pages: List.filled(before.pages.size, true) }
+}
+
+// The number that a page has now. If it was removed, that's the next one's, or else the last one's.
+// The new page that a drag can turn to comes after all that were kept.
+pub fn Change.page_after(self, page: Size) -> Size {
+  number = @kept_pages[..page].count(is_kept => is_kept)
+  if page < @kept_pages.size { min(number, @after.pages.size - 1) } else { number }
+}
+
+// Where the item that was at a place is now, or none if it's gone. A folder is wherever its
+// remaining icons are, even if it has dissolved.
+pub fn Change.place_after(self, item: Item, was: Place) -> Place? {
+  if @after.item_at(was)?.icons() == item.icons() { return was }
+  place = try find_any(@after, Set.of(item.icons()))
+  if item is :folder(_) { Place { slot: place.slot } } else { place }
+}
+
+fn find_any(arrangement: Arrangement, icons: Set<Icon>) -> Place? {
+  for number in 0..arrangement.pages.size {
+    if find_in(arrangement, :page(number), icons) is some(place) { return place }
+  }
+
+  find_in(arrangement, :dock, icons)
+}
+
+fn find_in(arrangement: Arrangement, area: Area, icons: Set<Icon>) -> Place? {
+  for index, item in arrangement.items(area) {
+    slot = Slot { area, index }
+    match item {
+      :icon(icon) => if icons.has(icon) { return Place { slot } }
+      :folder(folder) => if folder.icons.find_where(icon => icons.has(icon)) is some(position) {
+        return Place { slot, in_folder: position }
+      }
+    }
+  }
+
+  none
 }
 
 fn distinct(icons: [Icon]) -> Set<Icon> fails ChangeError {

@@ -1,5 +1,6 @@
 // One drag, from the grab to the drop. It applies what the gesture means to the preview.
 import ./arrangement { Area, Arrangement, Item, Place, Slot }
+import ./changes { Change }
 import ./gesture { Gesture, Timing }
 import ./layout {
   Layout, Point, Rect, is_in_center, is_level, nearest_index, rect_of, share_a_row, slot_at,
@@ -75,6 +76,19 @@ pub fn place_at(arrangement: Arrangement, view: View, layout: Layout, point: Poi
   }
 
   if arrangement.item_at(place) is none { none } else { place }
+}
+
+// The same page stays showing after a change, and a folder stays open for as long as it's a folder.
+pub fn View.after(self, change: Change, before: Arrangement) -> View {
+  var view = View { page: change.page_after(@page) }
+  if @open_folder is some(slot)
+      and before.get(slot) is some(folder)
+      and change.place_after(folder, Place { slot }) is some(place)
+      and change.after.get(place.slot) is some(:folder(_)) {
+    view.open_folder = place.slot
+  }
+
+  view
 }
 
 // Returns none if there's no item under the point.

@@ -1,4 +1,5 @@
-// Drives a board in the layout of README.md's example, with the default settings.
+// Drives a board in the layout of README.md's example, or in a smaller one, with the default
+// settings.
 import springboard { Board, Grid, Layout, Point }
 import ../core/notation { arranged }
 
@@ -13,4 +14,11 @@ pub fn grabbed(text: Str, point: Point) -> Board {
   var board = Board(launcher, arranged(text))
   expect board.grab(point, 0s)
   board
+}
+
+// A page is one row of four slots, the dock has two, and a folder has three.
+pub const strip = Layout {
+  page: Grid { columns: 4, slot_width: 90, slot_height: 100 },
+  dock: Grid { top: 640, columns: 2, slot_width: 90, slot_height: 100 },
+  folder: Grid { left: 45, top: 150, columns: 3, slot_width: 90, slot_height: 100 },
 }
