@@ -85,21 +85,21 @@ pub type Board {
   claim every method { @layout == old @layout and @timing == old @timing }
   claim if @drag is some(drag) { drag.layout == @layout and drag.gesture.timing == @timing }
 
-  // The item that was picked up is the one that's held, until it's let go.
-  claim every method except [drop, cancel] {
+  // The item that was picked up is the one that's held, until it's let go or a change moves it.
+  claim every method except [drop, cancel, add, remove] {
     if old @drag is some(before) { @drag?.preview.origin == before.preview.origin }
   }
 
   // While the pointer stays in a center, an item that offers a folder doesn't move, and only a fast
   // move restarts its wait.
-  claim every method {
+  claim every method except [add, remove, rename] {
     if old @drag is some(before) and @drag is some(drag) {
       drag.holds_still_since(before) and drag.gesture.is_timed_from(before.gesture)
     }
   }
 
   // An item that the held icon could be grouped with stays while the pointer is over its center.
-  claim every method {
+  claim every method except [add, remove, rename] {
     if old @drag is some(before)
         and @drag is some(drag)
         and drag.gesture.zone == before.gesture.zone
@@ -111,7 +111,7 @@ pub type Board {
   }
 
   // Only a pause takes the gap to a new row.
-  claim every method {
+  claim every method except [add, remove, rename] {
     if old @drag is some(before) and @drag is some(drag) {
       (before.gesture.may_push_by(drag.gesture.now) or drag.has_kept_its_row(before.preview.gap))
         and drag.gesture.is_push_timed_from(before.gesture)
@@ -316,7 +316,7 @@ pub fn Board.cancel(edit self) {
 }
 
 // Adds icons, in order. This and the next two are the changes. Each is saved at once, or else fails
-// and alters nothing.
+// and alters nothing. A drag goes on, unless all that it holds is removed.
 pub fn Board.add(edit self, icons: [Icon], to: Destination = :first_room) fails ChangeError {
   claim never panics
 
@@ -342,6 +342,7 @@ fn changed(board: Board, take change: Change) -> Board {
     layout: board.layout,
     timing: board.timing,
     view: board.view.after(change, board.arrangement),
+    drag: if board.drag is some(drag) { drags.carried_on(drag, change) } else { none },
     arrangement: change.after,
   }
 }

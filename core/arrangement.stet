@@ -44,6 +44,11 @@ ArrangementError is Shown {
   }
 }
 
+// The same slot on another page. The dock is the same whichever page is showing.
+pub fn Slot.on_page(self, number: Size) -> Slot {
+  if @area is :dock { self } else { Slot { area: :page(number), index: @index } }
+}
+
 pub fn Item.icons(self) -> List<Icon> {
   claim every icon: Icon { result.count_of(icon) == @copies(icon) }
 

@@ -92,6 +92,11 @@ pub fn Change.page_after(self, page: Size) -> Size {
   if page < @kept_pages.size { min(number, @after.pages.size - 1) } else { number }
 }
 
+// If every page was emptied, the one that remains stands for each of them.
+pub fn Change.has_removed(self, page: Size) -> Bool {
+  @kept_pages.get(page) == false and @kept_pages.has(true)
+}
+
 // Where the item that was at a place is now, or none if it's gone. A folder is wherever its
 // remaining icons are, even if it has dissolved.
 pub fn Change.place_after(self, item: Item, was: Place) -> Place? {

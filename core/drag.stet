@@ -18,6 +18,8 @@ pub type Drag {
   pub readonly view: View,
   pub readonly gesture: Gesture,
   pub readonly preview: Preview,
+  // Where the item was drawn when it was picked up. A change may since have moved its origin.
+  grabbed_rect: Rect,
   // Whether the page that's showing has changed since the pointer entered the edge that it's at.
   has_turned: Bool = false,
 }
@@ -102,7 +104,42 @@ pub fn begin(
 ) -> Drag? {
   origin = try place_at(arrangement, view, layout, point)
   preview = try lift(arrangement, origin, layout.capacity())
-  Drag { layout, view, gesture: Gesture(point, time, timing), preview }
+  gesture = Gesture(point, time, timing)
+  Drag { layout, view, gesture, preview, grabbed_rect: rect_of(layout, origin) }
+}
+
+// The same drag on a changed arrangement, or none if all that was held has been removed.
+pub fn carried_on(before: Drag, change: Change) -> Drag? {
+  origin = try change.place_after(before.preview.held, before.preview.origin)
+  is_open = before.view.open_folder is not none and origin.in_folder is not none
+  view = View {
+    page: change.page_after(before.view.page),
+    open_folder: if is_open { origin.slot } else { none },
+  }
+
+  var preview = try lift(change.after, origin, before.preview.capacity)
+  is_page_gone = change.has_removed(before.view.page)
+  gap = before.preview.gap
+  if gap != before.preview.origin {
+    // Away from the origin, a gap is in the open folder, in the dock or on the page that's showing.
+    match gap.in_folder {
+      some(index) => if is_open { preview.move_gap_in_folder(index) }
+      none => if gap.slot.area is :dock or not is_page_gone {
+        preview.push_aside(gap.slot.on_page(view.page))
+      }
+    }
+  }
+
+  var gesture = before.gesture
+  gesture.follow_page(view.page)
+  Drag {
+    layout: before.layout,
+    view,
+    gesture,
+    preview,
+    grabbed_rect: before.grabbed_rect,
+    has_turned: before.has_turned or (is_page_gone and before.gesture.zone is :edge(_)),
+  }
 }
 
 pub fn Drag.wait_until(edit self, time: Duration) {
@@ -114,7 +151,8 @@ pub fn Drag.wait_until(edit self, time: Duration) {
 
   turns = @gesture.take_turns()
   if turns != 0 {
-    page = (@view.page + turns).clamp(0, @last_page())
+    // A removal can leave the new page showing just after an empty one.
+    page = (@view.page + turns).clamp(0, max(@last_page(), @view.page))
     if page != @view.page { @has_turned = true }
     @view.page = page
     @preview.enter(:page(@view.page))
@@ -143,11 +181,10 @@ pub fn Drag.move_to(edit self, point: Point, time: Duration) {
   @wait_until(time)
   if point == @gesture.trail.point { return }
 
-  if @view.open_folder is some(slot) and @layout.folder.index_at(point) is some(index) {
+  if @view.open_folder is not none and @layout.folder.index_at(point) is some(index) {
     // The folder hides the slots and edges behind it.
     _ = @gesture.move_to(point, :outside, @layout)
-    last = @preview.start.items(slot.area)[slot.index].icons().size - 1
-    @preview.move_gap(Place { slot, in_folder: min(index, last) })
+    @preview.move_gap_in_folder(index)
   } else {
     @close_folder()
     @move_over_page(point)
@@ -194,7 +231,7 @@ fn Drag.make_way(edit self, slot: Slot) {
 
 // The held item stays under the pointer just as it was grabbed.
 pub fn Drag.held_rect(self) -> Rect {
-  rect = rect_of(@layout, @preview.origin)
+  rect = @grabbed_rect
   pointer = @gesture.trail.point
   Rect {
     ..rect,

@@ -101,6 +101,9 @@ pub fn Gesture.move_to(edit self, point: Point, zone: Zone, layout: Layout) -> S
   if is_fast and previous.slot() != zone.slot() { previous.slot() } else { none }
 }
 
+// A change has renumbered or replaced the page under the pointer.
+pub fn Gesture.follow_page(edit self, page: Size) { @zone = @zone.on_page(page) }
+
 // A finger may tremble by up to half the edge width. Both sides are squared, so nothing is rounded.
 fn is_past_a_tremor(point: Point, grabbed_at: Point, layout: Layout) -> Bool {
   i128(squared_distance(point, grabbed_at)) * 4 > i128(layout.edge_width) * layout.edge_width

@@ -49,6 +49,15 @@ pub fn Zone.slot(self) -> Slot? {
   }
 }
 
+// The same part of the screen, while another page is showing.
+pub fn Zone.on_page(self, number: Size) -> Zone {
+  match self {
+    :center(slot) => :center(slot.on_page(number))
+    :rim(slot) => :rim(slot.on_page(number))
+    :edge(_) | :outside => self
+  }
+}
+
 pub fn Point.new(x: Coordinate, y: Coordinate) -> Point { Point { x, y } }
 
 pub fn squared_distance(a: Point, b: Point) -> Int {

@@ -58,6 +58,13 @@ pub fn Preview.move_gap(edit self, place: Place) {
   @gap = place
 }
 
+// Opens the gap at a position in the held icon's own folder, or at its last if there are too few.
+pub fn Preview.move_gap_in_folder(edit self, index: Size) {
+  slot = @origin.slot
+  last = @start.items(slot.area)[slot.index].icons().size - 1
+  @move_gap(Place { slot, in_folder: min(index, last) })
+}
+
 // Opens the gap at a slot, or just after the area's last item if the slot is beyond that.
 pub fn Preview.push_aside(edit self, slot: Slot) {
   claim @is_pushed(slot)

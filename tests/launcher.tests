@@ -10,8 +10,8 @@ pub const launcher = Layout {
 }
 
 // The grab is at time 0.
-pub fn grabbed(text: Str, point: Point) -> Board {
-  var board = Board(launcher, arranged(text))
+pub fn grabbed(text: Str, point: Point, layout: Layout = launcher) -> Board {
+  var board = Board(layout, arranged(text))
   expect board.grab(point, 0s)
   board
 }
