@@ -130,16 +130,31 @@ pub fn carried_on(before: Drag, change: Change) -> Drag? {
     }
   }
 
-  var gesture = before.gesture
-  gesture.follow_page(view.page)
   Drag {
     layout: before.layout,
     view,
-    gesture,
+    gesture: gesture_after(before, view, preview),
     preview,
     grabbed_rect: before.grabbed_rect,
     has_turned: before.has_turned or (is_page_gone and before.gesture.zone is :edge(_)),
   }
+}
+
+// A pause only goes on if the same item is held over the same thing.
+fn gesture_after(before: Drag, view: View, preview: Preview) -> Gesture {
+  var gesture = before.gesture
+  gesture.follow_page(view.page)
+  if before.gesture.zone.slot() is some(slot) {
+    is_same = preview.held == before.preview.held
+      and preview.seen_at(slot.on_page(view.page)) == before.preview.seen_at(slot)
+    if not is_same { gesture.restart_waits() }
+  } else if gesture.zone is :outside and view.open_folder is none {
+    // It may be over a slot, if it hasn't moved since the grab or was over a folder that has
+    // closed.
+    gesture.rest_in(zone_at(before.layout, gesture.trail.point, view.page), before.layout)
+  }
+
+  gesture
 }
 
 pub fn Drag.wait_until(edit self, time: Duration) {

@@ -104,6 +104,22 @@ pub fn Gesture.move_to(edit self, point: Point, zone: Zone, layout: Layout) -> S
 // A change has renumbered or replaced the page under the pointer.
 pub fn Gesture.follow_page(edit self, page: Size) { @zone = @zone.on_page(page) }
 
+// The pointer is in a zone that it didn't move into, as when a change closes the folder over it.
+pub fn Gesture.rest_in(edit self, zone: Zone, layout: Layout) {
+  @zone = zone
+  @restart_waits()
+  @closest = if zone is :rim(slot) {
+    squared_distance(@trail.point, grid_of(layout, slot.area).slot_center(slot.index))
+  } else {
+    none
+  }
+}
+
+pub fn Gesture.restart_waits(edit self) {
+  @since = @now
+  @push_since = @now
+}
+
 // A finger may tremble by up to half the edge width. Both sides are squared, so nothing is rounded.
 fn is_past_a_tremor(point: Point, grabbed_at: Point, layout: Layout) -> Bool {
   i128(squared_distance(point, grabbed_at)) * 4 > i128(layout.edge_width) * layout.edge_width

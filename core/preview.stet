@@ -92,6 +92,17 @@ pub fn Preview.enter(edit self, area: Area?) {
 
 pub fn Preview.has_gap_in(self, area: Area) -> Bool { is_slot_of(@gap, area) }
 
+// What a slot looks like. The held item stands for its gap, but isn't seen in a folder that it has
+// been dragged out of.
+pub fn Preview.seen_at(self, slot: Slot) -> Item? {
+  item = try @shown.get(slot)
+  if @gap.slot == slot and @gap.in_folder is some(position) {
+    as_folder(item).without(position)
+  } else {
+    item
+  }
+}
+
 // What a drop onto the item that's shown in a slot would make. The slot has to be in the area that
 // was last entered, since a spill shifts the items on later pages.
 pub fn Preview.offer_at(self, slot: Slot) -> Offer? {
