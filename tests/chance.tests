@@ -1,6 +1,8 @@
 // Random layouts, timings, arrangements and movements, which lean toward where a rule changes.
 import random { Rng }
-import springboard { Arrangement, Folder, Grid, Item, Layout, Point, Scene, Timing }
+import springboard { Area, Arrangement, Folder, Grid, Item, Layout, Point, Scene, Slot, Timing }
+import ./model { all_icons, all_items, icons_in, items_in, place_of }
+import ./model_changes { Request }
 import ./model_pointer { area_rects, middle, rects }
 
 // The dock is missing, beside the page, over it or below it. A folder opens anywhere near the page.
@@ -122,4 +124,47 @@ pub fn next_delay(edit rng: Rng, timing: Timing) -> Duration {
     4 | 5 => delays[rng.below(delays.size)] - rng.below(2) * 1us
     else => rng.between(1, 900) * 1ms
   }
+}
+
+// A change, which is often to what's on the screen, and sometimes has to be refused.
+pub fn any_request(edit rng: Rng, start: Arrangement, scene: Scene) -> Request {
+  area: Area = match rng.below(4) {
+    0 => :dock
+    1 => :page(rng.below(start.pages.size + 1))
+    else => :page(scene.page)
+  }
+
+  items = items_in(start, area)
+  slot = Slot { area, index: rng.below(items.size + 2) }
+  folders = all_items(start).filter(item => item is :folder(_))
+  var folder = slot
+  if rng.chance(0.8) and rng.choice(folders) is some(item) { folder = place_of(start, item).slot }
+  if rng.chance(0.5) and scene.open_folder is some(open) { folder = open.slot }
+
+  var fresh =
+    List.filled_by(rng.below(if rng.chance(0.2) { 20 } else { 3 }), _ => any_name(edit rng))
+  if rng.chance(0.05) { fresh += some_of(edit rng, all_icons(start) + fresh, 0.1) }
+  match rng.below(12) {
+    0 => :add(fresh, :first_room)
+    1..=3 => :add(fresh, :slot(slot))
+    4 => :add(fresh, :folder(folder))
+    5 => :rename(folder, if rng.chance(0.3) { "" } else { any_name(edit rng) })
+    6 => :remove(items.flat_map(item => icons_in(item)))
+    7 => :remove(some_of(edit rng, items.flat_map(item => icons_in(item)), 0.3))
+    8 => :remove(some_of(edit rng, all_icons(start), if rng.chance(0.2) { 0.95 } else { 0.1 }))
+    9 => :remove(some_of(edit rng, all_icons(start) + fresh, 0.2))
+    else => {
+      var near = scene.open_folder?.tiles.map(tile => tile.item) else List<Item>()
+      if scene.held is some(held) and (near.is_empty() or rng.chance(0.2)) { near.push(held.item) }
+      :remove(some_of(edit rng, near.flat_map(item => icons_in(item)), 0.5))
+    }
+  }
+}
+
+fn any_name(edit rng: Rng) -> Text { "new {rng.below(1_000_000)}" }
+
+fn some_of(edit rng: Rng, icons: [Text], share: F64) -> List<Text> {
+  var chosen = icons.filter(_ => rng.chance(share))
+  rng.shuffle(edit chosen)
+  chosen
 }

@@ -5,6 +5,7 @@ import springboard {
   Point, Rect, Scene, Slot, Tile, Timing,
 }
 import ./model { icons_in, items_in, marked, marker, place_of, replaced, tidied, without }
+import ./model_changes { Request, granted, page_after, traced }
 import ./model_pointer {
   Sample, Spot, area_rects, arrival, covers, departure, nearest_slot, paused_on_rim, paused_over,
   rect_at, rects, rested_in_center, slot_of, slot_under, spot_at, swept_past,
@@ -42,6 +43,24 @@ pub fn Screen.scene(self) -> Scene {
     dock: @tiles(:dock),
     open_folder: @open_folder.map(slot => @opened(slot)),
   }
+}
+
+// The screen after a request that's granted between drags.
+pub fn Screen.after(self, request: Request) -> Screen {
+  shown = granted(@shown, request, @layout)
+  var screen = Screen {
+    ..self,
+    shown,
+    page: page_after(@shown, request, @page).0,
+    open_folder: none,
+  }
+
+  if @open_folder is some(slot)
+      and traced(shown, items_in(@shown, slot.area)[slot.index]) is some((:folder(_), place)) {
+    screen.open_folder = place.slot
+  }
+
+  screen
 }
 
 pub type ModelDrag {
