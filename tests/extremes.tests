@@ -1,7 +1,8 @@
 // Calls in any order, with any times and points, on layouts that no phone would have.
-import springboard { Board, Grid, Layout, Percent, Point, Slot, Timing }
+import springboard { Board, Destination, Grid, Layout, Percent, Point, Slot, Timing }
 import ../core/notation { arranged }
 import ./model { all_icons }
+import ./random_changes { check_change }
 
 type Few = Int where 1 <= it <= 3
 type Near = Int where -1 <= it <= 4
@@ -17,6 +18,14 @@ type Call =
   | show_page(Int)
   | open(Slot)
   | close
+  | add(List<Near>, Destination)
+  | remove(List<Near>)
+  | rename(Slot, Text)
+
+// The board starts with four of these six icons.
+fn named(numbers: [Near]) -> List<Text> {
+  numbers.map(number => "{["a", "b", "c", "d", "e", "f"][number + 1]}")
+}
 
 fn point_of(spot: Where) -> Point {
   match spot {
@@ -39,6 +48,7 @@ test "no call panics or loses an icon" (
   layout = Layout { page, dock, folder: Grid { ..page, rows: 2 }, edge_width, center_percent }
   var board = Board(layout, arranged("a+b | c | | d"), timing)
   _ = board.grab(Point(0, 0), 0s)
+  var icons: List<Text> = ["a", "b", "c", "d"]
   for (call, time) in calls {
     match call {
       :grab(spot) => _ = board.grab(point_of(spot), time)
@@ -52,10 +62,17 @@ test "no call panics or loses an icon" (
       :show_page(number) => _ = board.show_page(number)
       :open(slot) => _ = board.open_folder(slot)
       :close => _ = board.close_folder()
+      :add(numbers, to) => if check_change(edit board, :add(named(numbers), to)) {
+        icons += named(numbers)
+      }
+      :remove(numbers) => if check_change(edit board, :remove(named(numbers))) {
+        icons.retain(icon => not named(numbers).has(icon))
+      }
+      :rename(slot, name) => _ = check_change(edit board, :rename(slot, name))
     }
 
     expect board.page() < board.scene().page_count
-    expect all_icons(board.arrangement) == ["a", "b", "c", "d"]
+    expect all_icons(board.arrangement) == icons.sorted()
   }
 }
 

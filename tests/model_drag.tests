@@ -76,8 +76,8 @@ pub type ModelDrag {
   now: Duration,
   // How many times the page has turned since the pointer came to this edge.
   turns: Int = 0,
-  // The page that was showing when it came.
-  page_on_arrival: Size,
+  // The page that was showing when it came, unless that has since been left or removed.
+  page_on_arrival: Size?,
 }
 
 pub fn Screen.grab(self, timing: Timing, point: Point, time: Duration) -> ModelDrag? {
@@ -145,6 +145,55 @@ pub fn ModelDrag.move_to(edit self, point: Point, time: Duration) {
   @open_folder = none
   if swept_past(@path, @timing, @layout) is some(slot) and slot.area == area { @sweep(slot) }
   if slot_of(spot) is some(slot) and @folder_at(slot) is none { @sweep(slot) }
+}
+
+// Takes in a request that's granted, and returns false if nothing is left to hold.
+pub fn ModelDrag.carry_on(edit self, request: Request) -> Bool {
+  before = copy self
+  @start = granted(@start, request, @layout)
+  (item, place) = traced(@start, @held.item) else return false
+  (page, is_same_page) = page_after(before.start, request, @page)
+  @page_on_arrival = if is_same_page and @page == @page_on_arrival { page } else { none }
+  @page = page
+  @held = Tile { ..@held, item, place }
+  @open_folder = if @open_folder is none or place.in_folder is none { none } else { place.slot }
+
+  @gap = place
+  if before.gap != before.held.place {
+    if before.gap.in_folder is some(index) and @open_folder is not none {
+      @gap.in_folder = min(index, icons_in(@home()).size - 1)
+    }
+
+    if before.has_gap_in(:dock) { @push(before.gap.slot) }
+    if before.has_gap_in(:page(before.page)) and is_same_page {
+      @push(Slot { ..before.gap.slot, area: :page(page) })
+    }
+  }
+
+  // The pointer's whole stay is now over the page that's showing.
+  point = @path[@path.size - 1].point
+  spot = spot_at(@layout, page, @open_folder is not none, point)
+  if slot_of(before.spot()) is not none {
+    for edit sample in @path {
+      if slot_of(sample.spot) is not none {
+        sample.spot = spot_at(@layout, page, false, sample.point)
+      }
+    }
+  }
+
+  is_same = item == before.held.item and @under_pointer() == before.under_pointer()
+  if spot != @spot() or (slot_of(spot) is not none and not is_same) {
+    if spot != @spot() { @page_on_arrival = page }
+    @path.push(Sample { point, time: @now, spot, is_restart: true })
+  }
+
+  true
+}
+
+// The item that's drawn in the slot under the pointer, or the marker if the gap is there.
+fn ModelDrag.under_pointer(self) -> Item? {
+  slot = try slot_of(@spot())
+  items_in(@screen().shown, slot.area).get(slot.index)
 }
 
 // Pushes a slot only if it's level with the gap.

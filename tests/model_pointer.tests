@@ -9,7 +9,8 @@ pub fn slot_of(spot: Spot) -> Slot? {
   if spot is :center(slot) | :rim(slot) { slot } else { none }
 }
 
-pub data Sample { point: Point, time: Duration, spot: Spot }
+// A change that starts the waits again adds a sample at the same point.
+pub data Sample { point: Point, time: Duration, spot: Spot, is_restart: Bool = false }
 
 pub fn rects(grid: Grid) -> List<Rect> {
   var found = List<Rect>()
@@ -100,6 +101,11 @@ pub fn arrival(path: [Sample]) -> Size {
   (path.find_last_where(sample => sample.spot != spot) else -1) + 1
 }
 
+// The sample from which the waits for a folder and a push can count.
+fn fresh_start(path: [Sample]) -> Size {
+  max(arrival(path), path.find_last_where(sample => sample.is_restart) else 0)
+}
+
 // The first sample that's more than half the edge width from the grab.
 pub fn departure(path: [Sample], layout: Layout) -> Size? {
   path.find_where(
@@ -110,7 +116,7 @@ pub fn departure(path: [Sample], layout: Layout) -> Size? {
 // The slot in whose center the pointer has stayed since it was slow there for the whole delay.
 pub fn paused_over(path: [Sample], now: Duration, timing: Timing) -> Slot? {
   :center(slot) = path[path.size - 1].spot else return none
-  for first in arrival(path)..path.size {
+  for first in fresh_start(path)..path.size {
     end = path[first].time + timing.group_delay
     var is_slow = true
     for later in first + 1..path.size {
@@ -126,9 +132,9 @@ pub fn paused_over(path: [Sample], now: Duration, timing: Timing) -> Slot? {
 // The slot in whose center the pointer has been, with no fast move, for the whole push delay.
 pub fn rested_in_center(path: [Sample], now: Duration, timing: Timing) -> Slot? {
   :center(slot) = path[path.size - 1].spot else return none
-  for at in arrival(path)..path.size {
+  for at in fresh_start(path)..path.size {
     is_recent = now < path[at].time + timing.push_delay
-    if is_recent and (at == arrival(path) or is_fast(path, at, timing)) { return none }
+    if is_recent and (at == fresh_start(path) or is_fast(path, at, timing)) { return none }
   }
 
   slot
@@ -142,9 +148,8 @@ pub fn paused_on_rim(path: [Sample], now: Duration, timing: Timing, layout: Layo
     is_closest = path[arrival(path)..at].all(
       earlier => squared(path[at].point, center) < squared(earlier.point, center)
     )
-    if now < path[at].time + timing.push_delay and (is_closest or is_fast(path, at, timing)) {
-      return none
-    }
+    is_restart = path[at].is_restart or is_closest or is_fast(path, at, timing)
+    if now < path[at].time + timing.push_delay and is_restart { return none }
   }
 
   slot

@@ -1,15 +1,20 @@
-// Random drags over crowded boards of any shape, which are compared with the model after every
-// event.
+// Random drags over crowded boards of any shape, with and without changes along the way, which are
+// compared with the model after every event.
 import random { Rng }
 import springboard { Arrangement, Board, Drop, Item, Layout, Outcome, Point, Timing }
 import ../core/notation { in_dock, on_page, phone }
-import ./chance { any_layout, any_timing, crowded, next_delay, next_point, to_grab }
+import ./chance { any_layout, any_request, any_timing, crowded, next_delay, next_point, to_grab }
 import ./finger { drawn }
 import ./model { all_icons, all_items, icons_in, without }
 import ./model_drag { ModelDrag, Screen }
 import ./model_pointer { area_rects, rects }
+import ./random_changes { check_change, screen_of }
 
 test "random drags keep every rule" (seed: u32) { _ = play(seed) }
+
+test "random drags keep every rule through changes" (seed: u32) {
+  _ = play(seed, change_rate: each(0.1, 0.5))
+}
 
 test "the random drags reach every outcome often" {
   var outcomes = List<Outcome>()
@@ -17,7 +22,7 @@ test "the random drags reach every outcome often" {
   for outcome in Outcome.all { expect outcomes.count(seen => seen == outcome) >= 10 }
 }
 
-fn play(seed: Int) -> List<Outcome> {
+fn play(seed: Int, change_rate: F64 = 0.0) -> List<Outcome> {
   var rng = random.new(seed), outcomes = List<Outcome>()
   layout = if rng.chance(0.2) { phone } else { any_layout(edit rng) }
   timing = if rng.chance(0.2) { Timing {} } else { any_timing(edit rng) }
@@ -26,22 +31,17 @@ fn play(seed: Int) -> List<Outcome> {
     _ = board.show_page(rng.below(4))
     tapped = if rng.chance(0.7) { on_page(board.page(), rng.below(6)) } else { in_dock(0) }
     _ = board.open_folder(tapped.slot)
-    if wander(edit board, timing, edit rng) is some(outcome) { outcomes.push(outcome) }
+    if wander(edit board, timing, change_rate, edit rng) is some(outcome) { outcomes.push(outcome) }
   }
 
   outcomes
 }
 
 // Makes one drag. Its twin gets the same events with extra ticks, which must make no difference.
-fn wander(edit board: Board, timing: Timing, edit rng: Rng) -> Outcome? {
-  (layout, start) = (board.layout, board.arrangement)
-  before = Screen {
-    layout,
-    shown: start,
-    page: board.page(),
-    open_folder: board.scene().open_folder?.slot,
-  }
-
+// The idle board gets only the changes, and is what a cancel has to leave.
+fn wander(edit board: Board, timing: Timing, change_rate: F64, edit rng: Rng) -> Outcome? {
+  layout = board.layout
+  var before = screen_of(board), idle = copy board
   var point = to_grab(edit rng, before.scene(), layout), now = rng.between(-9, 9) * 1s
   grabbed = before.grab(timing, point, now)
   expect board.grab(point, now) == (grabbed is not none)
@@ -55,13 +55,25 @@ fn wander(edit board: Board, timing: Timing, edit rng: Rng) -> Outcome? {
     board.move_to(point, now)
     twin.move_to(point, now)
     model.move_to(point, now)
-    expect twin.scene() == board.scene() and board.arrangement == start
+    expect twin.scene() == board.scene() and board.arrangement == before.shown
     check_drawing(board, model)
+    while change_rate > 0.0 and rng.chance(change_rate) {
+      request = any_request(edit rng, board.arrangement, board.scene())
+      if not check_change(edit board, request) { continue }
+      expect check_change(edit twin, request) and check_change(edit idle, request)
+      before = before.after(request)
+      var canceled = copy board
+      canceled.cancel()
+      expect screen_of(canceled) == before and screen_of(idle) == before
+      expect model.carry_on(request) == board.is_dragging()
+      if not board.is_dragging() { return none }
+      check_drawing(board, model)
+    }
   }
 
   if rng.chance(0.1) {
     board.cancel()
-    expect board.scene() == before.scene() and drawn(board) == start
+    expect board.scene() == before.scene() and drawn(board) == before.shown
     return none
   }
 
