@@ -142,7 +142,7 @@ pub fn carried_on(before: Drag, change: Change) -> Drag? {
 
 // A pause only goes on if the same item is held over the same thing.
 fn gesture_after(before: Drag, view: View, preview: Preview) -> Gesture {
-  var gesture = before.gesture
+  var gesture = copy before.gesture
   gesture.follow_page(view.page)
   if before.gesture.zone.slot() is some(slot) {
     is_same = preview.held == before.preview.held
