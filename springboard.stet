@@ -118,6 +118,11 @@ pub type Board {
     }
   }
 
+  // The wait for a folder only outlasts a change if the same item is held over the same target.
+  claim every method except [grab, move_to, tick] {
+    if @drag is some(drag) { old @drag is some(before) and drag.has_kept_its_aim(before) }
+  }
+
   // No page turns until the pointer has been more than half the edge width from the grab.
   claim if @drag is some(drag) and not drag.gesture.has_set_off { drag.view.page == @view.page }
   claim every method {
@@ -318,33 +323,72 @@ pub fn Board.cancel(edit self) {
 // Adds icons, in order. This and the next two are the changes. Each is saved at once, or else fails
 // and alters nothing. A drag goes on, unless all that it holds is removed.
 pub fn Board.add(edit self, icons: [Icon], to: Destination = :first_room) fails ChangeError {
-  claim never panics
+  spec before = old self
 
-  self = changed(self, changes.added(@arrangement, icons, to, @layout.capacity()))
+  claim never panics
+  claim succeeds
+    == (changes.has_room(before.arrangement, icons.size, to, @layout.capacity())
+      and every icon: Icon { before.arrangement.copies(icon) + icons.count_of(icon) <= 1 })
+  claim if fails { identical(self, before) }
+  claim if succeeds {
+    every icon: Icon {
+      @arrangement.copies(icon) == before.arrangement.copies(icon) + icons.count_of(icon)
+    }
+  }
+
+  claim if succeeds {
+    @has_taken(changes.added(before.arrangement, icons, to, before.layout.capacity()), before)
+  }
+
+  change = changes.added(@arrangement, icons, to, @layout.capacity())
+  take_in(change, edit @arrangement, edit @view, edit @drag)
 }
 
 // Removes icons, wherever they are.
 pub fn Board.remove(edit self, icons: [Icon]) fails ChangeError {
-  claim never panics
+  spec before = old self
 
-  self = changed(self, changes.removed(@arrangement, icons))
+  claim never panics
+  claim succeeds == every icon: Icon { icons.count_of(icon) <= before.arrangement.copies(icon) }
+  claim if fails { identical(self, before) }
+  claim if succeeds {
+    every icon: Icon {
+      @arrangement.copies(icon) == before.arrangement.copies(icon) - icons.count_of(icon)
+    }
+  }
+
+  claim if succeeds {
+    @has_taken(changes.removed(before.arrangement, icons), before)
+  }
+
+  change = changes.removed(@arrangement, icons)
+  take_in(change, edit @arrangement, edit @view, edit @drag)
 }
 
 // Renames the folder that a slot holds.
 pub fn Board.rename(edit self, slot: Slot, name: Str) fails ChangeError {
-  claim never panics
+  spec before = old self
 
-  self = changed(self, changes.renamed(@arrangement, slot, name))
+  claim never panics
+  claim succeeds == (before.arrangement.get(slot) is some(:folder(_)))
+  claim if fails { identical(self, before) }
+  claim if succeeds {
+    @has_taken(changes.renamed(before.arrangement, slot, name), before)
+  }
+
+  change = changes.renamed(@arrangement, slot, name)
+  take_in(change, edit @arrangement, edit @view, edit @drag)
 }
 
-fn changed(board: Board, take change: Change) -> Board {
-  Board {
-    layout: board.layout,
-    timing: board.timing,
-    view: board.view.after(change, board.arrangement),
-    drag: if board.drag is some(drag) { drags.carried_on(drag, change) } else { none },
-    arrangement: change.after,
-  }
+// The arrangement, and the view that a cancel goes back to, owe nothing to any drag.
+spec fn Board.has_taken(self, change: Change, before: Board) -> Bool {
+  @arrangement == change.after and @view == before.view.after(change, before.arrangement)
+}
+
+fn take_in(take change: Change, edit arrangement: Arrangement, edit view: View, edit drag: Drag?) {
+  view = view.after(change, arrangement)
+  if drag is some(before) { drag = drags.carried_on(before, change) }
+  arrangement = change.after
 }
 
 // Everything that's on the screen now.

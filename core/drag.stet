@@ -3,8 +3,8 @@ import ./arrangement { Area, Arrangement, Item, Place, Slot }
 import ./changes { Change }
 import ./gesture { Gesture, Timing }
 import ./layout {
-  Layout, Point, Rect, is_in_center, is_level, nearest_index, rect_of, share_a_row, slot_at,
-  zone_at,
+  Coordinate, Layout, Point, Rect, is_in_center, is_level, nearest_index, rect_of, share_a_row,
+  slot_at, zone_at,
 }
 import ./moves { can_group, is_grouping, is_inside }
 import ./order { keeps_the_rest }
@@ -36,6 +36,8 @@ pub type Drag {
   }
 
   claim @preview.capacity == @layout.capacity()
+  claim Coordinate.of(@grabbed_rect.left) is not none
+    and Coordinate.of(@grabbed_rect.top) is not none
 
   // A folder is only open while the held icon is one of its own.
   claim if @view.open_folder is some(slot) {
@@ -110,26 +112,31 @@ pub fn begin(
 
 // The same drag on a changed arrangement, or none if all that was held has been removed.
 pub fn carried_on(before: Drag, change: Change) -> Drag? {
+  require before.view.page <= change.kept_pages.size
+  claim if result is some(drag) {
+    drag.layout == before.layout
+      and drag.preview.start == change.after
+      and drag.view.page == change.page_after(before.view.page)
+      and not drag.preview.is_grouping()
+  }
+
+  claim if result is some(drag) {
+    drag.gesture.timing == before.gesture.timing
+      and drag.gesture.grabbed_at == before.gesture.grabbed_at
+      and drag.gesture.has_set_off == before.gesture.has_set_off
+  }
+
+  claim if result is some(drag) and before.is_in_step() {
+    drag.is_in_step() and drag.has_kept_its_aim(before)
+  }
+
+  page = change.page_after(before.view.page)
+  is_page_gone = change.has_removed(before.view.page)
   origin = try change.place_after(before.preview.held, before.preview.origin)
   is_open = before.view.open_folder is not none and origin.in_folder is not none
-  view = View {
-    page: change.page_after(before.view.page),
-    open_folder: if is_open { origin.slot } else { none },
-  }
-
+  view = View { page, open_folder: if is_open { origin.slot } else { none } }
   var preview = try lift(change.after, origin, before.preview.capacity)
-  is_page_gone = change.has_removed(before.view.page)
-  gap = before.preview.gap
-  if gap != before.preview.origin {
-    // Away from the origin, a gap is in the open folder, in the dock or on the page that's showing.
-    match gap.in_folder {
-      some(index) => if is_open { preview.move_gap_in_folder(index) }
-      none => if gap.slot.area is :dock or not is_page_gone {
-        preview.push_aside(gap.slot.on_page(view.page))
-      }
-    }
-  }
-
+  restore_gap(edit preview, before.preview, view, is_page_gone)
   Drag {
     layout: before.layout,
     view,
@@ -140,8 +147,48 @@ pub fn carried_on(before: Drag, change: Change) -> Drag? {
   }
 }
 
+// Away from the origin, a gap is in the open folder, in the dock or on the page that's showing.
+fn restore_gap(edit preview: Preview, before: Preview, view: View, is_page_gone: Bool) {
+  require view.open_folder is none or preview.origin.in_folder is not none
+  claim preview.start == old preview.start and preview.capacity == old preview.capacity
+  claim preview.origin == old preview.origin
+  claim preview.gap == old preview.gap
+    or (before.gap != before.origin
+      and if before.gap.in_folder is none {
+        preview.has_gap_in(before.gap.slot.on_page(view.page).area)
+      } else {
+        view.open_folder is not none and is_inside(preview.gap, preview.origin.slot)
+      })
+
+  if before.gap == before.origin { return }
+  match before.gap.in_folder {
+    some(index) => if view.open_folder is not none { preview.move_gap_in_folder(index) }
+    none => if before.gap.slot.area is :dock or not is_page_gone {
+      preview.push_aside(before.gap.slot.on_page(view.page))
+    }
+  }
+}
+
 // A pause only goes on if the same item is held over the same thing.
 fn gesture_after(before: Drag, view: View, preview: Preview) -> Gesture {
+  spec was = before.gesture
+
+  claim result.timing == was.timing and result.now == was.now and result.trail == was.trail
+  claim result.grabbed_at == was.grabbed_at and result.has_set_off == was.has_set_off
+  claim result.zone
+    == if was.zone is :outside and view.open_folder is none {
+      zone_at(before.layout, was.trail.point, view.page)
+    } else {
+      was.zone.on_page(view.page)
+    }
+
+  claim if result.zone is :center(_) and result.since != result.now {
+    was.zone is :center(slot)
+      and result.since == was.since
+      and preview.held == before.preview.held
+      and preview.rest_at(slot.on_page(view.page)) == before.preview.rest_at(slot)
+  }
+
   var gesture = copy before.gesture
   gesture.follow_page(view.page)
   if before.gesture.zone.slot() is some(slot) {
@@ -414,6 +461,21 @@ pub spec fn Drag.holds_still_since(self, before: Drag) -> Bool {
   } else {
     true
   }
+}
+
+// No time has passed and the pointer hasn't moved. If it's in a center, either the wait has just
+// started, or it goes on with the same item held over the same target.
+pub spec fn Drag.has_kept_its_aim(self, before: Drag) -> Bool {
+  if @gesture.now != before.gesture.now or @gesture.trail.point != before.gesture.trail.point {
+    return false
+  }
+
+  :center(slot) = @gesture.zone else return true
+  @gesture.since == @gesture.now
+    or (before.gesture.zone is :center(was)
+      and @gesture.since == before.gesture.since
+      and @preview.held == before.preview.held
+      and @preview.rest_at(slot) == before.preview.rest_at(was))
 }
 
 // The gap is in the row that it was in, or in the one that the item came from, or in a folder.

@@ -4,7 +4,7 @@
 // from the look before it. That's why spilled icons come back when the gap moves on.
 import ./arrangement { Area, Arrangement, Capacity, Folder, Item, Place, Slot, as_folder }
 import ./moves { can_group, closed_up, is_inside, moved }
-import ./order { keeps_the_rest }
+import ./order { Remnant, keeps_the_rest, rest_of }
 
 pub type Preview {
   pub readonly start: Arrangement,
@@ -38,6 +38,12 @@ pub spec fn Preview.is_pushed(self, slot: Slot) -> Bool {
   @gap == place or (place != @origin and moved(@start, @origin, place, @capacity) is none)
 }
 
+// The name and the icons of what's shown in a slot, with the held item's icons left out.
+pub spec fn Preview.rest_at(self, slot: Slot) -> [Remnant] {
+  opaque
+  if @shown.get(slot) is some(item) { rest_of(item, @held) } else { [] }
+}
+
 // A folder that the held icon could be dropped into, as it would be afterward.
 pub data Offer { place: Place, folder: Folder }
 
@@ -60,6 +66,8 @@ pub fn Preview.move_gap(edit self, place: Place) {
 
 // Opens the gap at a position in the held icon's own folder, or at its last if there are too few.
 pub fn Preview.move_gap_in_folder(edit self, index: Size) {
+  require @origin.in_folder is not none
+
   slot = @origin.slot
   last = @start.items(slot.area)[slot.index].icons().size - 1
   @move_gap(Place { slot, in_folder: min(index, last) })
@@ -95,8 +103,11 @@ pub fn Preview.has_gap_in(self, area: Area) -> Bool { is_slot_of(@gap, area) }
 // What a slot looks like. The held item stands for its gap, but isn't seen in a folder that it has
 // been dragged out of.
 pub fn Preview.seen_at(self, slot: Slot) -> Item? {
+  claim @rest_at(slot) == if result is some(seen) { rest_of(seen, @held) } else { [] }
+
   item = try @shown.get(slot)
   if @gap.slot == slot and @gap.in_folder is some(position) {
+    proof order.icon_left(as_folder(item), position)
     as_folder(item).without(position)
   } else {
     item
