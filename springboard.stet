@@ -118,6 +118,20 @@ pub type Board {
     }
   }
 
+  // A change only ends a drag by removing all that's held. What's left is drawn where it was.
+  claim every method except [drop, cancel, move_to, tick] {
+    if old @drag is some(before) {
+      if @drag is some(drag) {
+        changes.is_what_became_of(drag.preview.held, before.preview.held)
+          and drag.held_rect() == before.held_rect()
+      } else {
+        every icon: Icon {
+          before.preview.held.copies(icon) == 0 or @arrangement.copies(icon) == 0
+        }
+      }
+    }
+  }
+
   // The wait for a folder only outlasts a change if the same item is held over the same target.
   claim every method except [grab, move_to, tick] {
     if @drag is some(drag) { old @drag is some(before) and drag.has_kept_its_aim(before) }

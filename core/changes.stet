@@ -172,13 +172,37 @@ pub fn Change.has_removed(self, page: Size) -> Bool {
 // Where the item that was at a place is now, or none if it's gone. A folder is wherever its
 // remaining icons are, even if it has dissolved.
 pub fn Change.place_after(self, item: Item, was: Place) -> Place? {
-  if @after.item_at(was)?.icons() == item.icons() { return was }
+  claim if result is some(place) {
+    @after.item_at(place) is some(found) and is_what_became_of(found, item)
+  }
+
+  claim if result is none {
+    every icon: Icon { item.copies(icon) == 0 or @after.copies(icon) == 0 }
+  }
+
+  if @after.item_at(was) is some(there) and is_same_but_for_name(there, item) { return was }
   place = try find_any(@after, Set.of(item.icons()))
   if item is :folder(_) { Place { slot: place.slot } } else { place }
 }
 
+fn is_same_but_for_name(a: Item, b: Item) -> Bool {
+  if (a, b) is (:folder(first), :folder(second)) { first.icons == second.icons } else { a == b }
+}
+
 fn find_any(arrangement: Arrangement, icons: Set<Icon>) -> Place? {
+  claim if result is some(place) {
+    arrangement.item_at(place) is some(:icon(icon)) and icons.has(icon)
+  }
+
+  claim if result is none {
+    every icon: Icon { not icons.has(icon) or arrangement.copies(icon) == 0 }
+  }
+
   for number in 0..arrangement.pages.size {
+    invariant every icon: Icon {
+      not icons.has(icon) or copies_on_pages(arrangement.pages[..number], icon) == 0
+    }
+
     if find_in(arrangement, :page(number), icons) is some(place) { return place }
   }
 
@@ -186,7 +210,21 @@ fn find_any(arrangement: Arrangement, icons: Set<Icon>) -> Place? {
 }
 
 fn find_in(arrangement: Arrangement, area: Area, icons: Set<Icon>) -> Place? {
+  claim if result is some(place) {
+    arrangement.item_at(place) is some(:icon(icon)) and icons.has(icon)
+  }
+
+  claim if result is none {
+    every icon: Icon {
+      not icons.has(icon) or copies_in(arrangement.items(area), icon) == 0
+    }
+  }
+
   for index, item in arrangement.items(area) {
+    invariant every icon: Icon {
+      not icons.has(icon) or copies_in(arrangement.items(area)[..index], icon) == 0
+    }
+
     slot = Slot { area, index }
     match item {
       :icon(icon) => if icons.has(icon) { return Place { slot } }
@@ -468,6 +506,12 @@ pub spec fn has_room(before: Arrangement, count: Int, to: Destination, capacity:
     :folder(slot) =>
       before.get(slot) is some(:folder(folder)) and folder.icons.size + count <= capacity.folder
   }
+}
+
+// An icon is still itself, and a folder is still a folder with one of its icons, or just that icon.
+pub spec fn is_what_became_of(item: Item, was: Item) -> Bool {
+  :folder(folder) = was else return item == was
+  folder.icons.is_empty() or any icon in folder.icons { item.copies(icon) > 0 }
 }
 
 spec fn all_fit(items: [Item], capacity: Capacity) -> Bool {

@@ -1,5 +1,5 @@
 // One drag, from the grab to the drop. It applies what the gesture means to the preview.
-import ./arrangement { Area, Arrangement, Item, Place, Slot }
+import ./arrangement { Area, Arrangement, Icon, Item, Place, Slot }
 import ./changes { Change }
 import ./gesture { Gesture, Timing }
 import ./layout {
@@ -124,6 +124,15 @@ pub fn carried_on(before: Drag, change: Change) -> Drag? {
     drag.gesture.timing == before.gesture.timing
       and drag.gesture.grabbed_at == before.gesture.grabbed_at
       and drag.gesture.has_set_off == before.gesture.has_set_off
+  }
+
+  claim if result is some(drag) {
+    changes.is_what_became_of(drag.preview.held, before.preview.held)
+      and drag.held_rect() == before.held_rect()
+  } else {
+    every icon: Icon {
+      before.preview.held.copies(icon) == 0 or change.after.copies(icon) == 0
+    }
   }
 
   claim if result is some(drag) and before.is_in_step() {
