@@ -123,3 +123,15 @@ test "removing the held icon goes back to the page from before the grab" {
   board.remove(["z"])
   expect not board.is_dragging() and board.page() == 0 and board.arrangement == arranged("a | b")
 }
+
+// At this size, anything quadratic would run past the test's time limit.
+test "a long list goes in and out during a drag" {
+  icons = List.filled_by(100_000, number => "icon {number}")
+  var board = grabbed("a / z", Point(45, 50), strip)
+  board.add(icons[..50_000])
+  board.add(icons[50_000..], :slot(on_page(0, 0).slot))
+  expect board.arrangement.get(on_page(12_500, 0).slot) == :icon("a")
+  expect board.arrangement.pages.size == 25_001
+  board.remove(icons)
+  expect board.arrangement == arranged("a / z") and board.scene().held?.gap == tile_at(0, 0)
+}
