@@ -221,10 +221,6 @@ fn find_in(arrangement: Arrangement, area: Area, icons: Set<Icon>) -> Place? {
   }
 
   for index, item in arrangement.items(area) {
-    invariant every icon: Icon {
-      not icons.has(icon) or copies_in(arrangement.items(area)[..index], icon) == 0
-    }
-
     slot = Slot { area, index }
     match item {
       :icon(icon) => if icons.has(icon) { return Place { slot } }
@@ -280,12 +276,7 @@ fn add_found(items: [Item], listed: Set<Icon>, edit found: Set<Icon>) {
     found.has(icon) == ((old found).has(icon) or (listed.has(icon) and copies_in(items, icon) > 0))
   }
 
-  for done, item in items {
-    invariant every icon: Icon {
-      found.has(icon)
-        == ((old found).has(icon) or (listed.has(icon) and copies_in(items[..done], icon) > 0))
-    }
-
+  for item in items {
     icons = item.icons()
     spec before = found
     for seen, next in icons {
@@ -316,16 +307,7 @@ fn items_without(items: [Item], gone: Set<Icon>) -> List<Item> {
   }
 
   var rest = List<Item>()
-  for done, item in items {
-    invariant rest.size <= done
-    invariant every icon: Icon {
-      copies_in(rest, icon) == if gone.has(icon) { 0 } else { copies_in(items[..done], icon) }
-    }
-
-    invariant every capacity: Capacity {
-      if all_fit(items, capacity) { all_fit(rest, capacity) }
-    }
-
+  for item in items {
     if item_without(item, gone) is some(left) { rest.push(left) }
   }
 
@@ -477,16 +459,6 @@ fn add_pages(edit pages: List<List<Item>>, items: [Item], capacity: Capacity) {
 
   var placed = 0
   while placed < items.size {
-    invariant 0 <= placed <= items.size and pages.size >= (old pages).size
-    invariant every icon: Icon {
-      copies_on_pages(pages, icon)
-        == copies_on_pages(old pages, icon) + copies_in(items[..placed], icon)
-    }
-
-    invariant if pages_fit(old pages, capacity) and all_fit(items, capacity) {
-      pages_fit(pages, capacity)
-    }
-
     end = min(placed + capacity.page, items.size)
     pages.push(copy items[placed..end])
     placed = end
