@@ -45,21 +45,17 @@ A *change* is an add, a remove or a rename.
 - One item is held at a time. Moves, ticks and drops with nothing held do nothing.
 
 ### Changes
-- An added icon goes last on the first page that has room, or else on a new last page. If I name a slot, the icons go in from there with the usual spill, and a slot past the last item means just after it. If I name a folder, they go last in it. Adding never makes a folder.
-- A removed icon's page, dock or folder closes up, and nothing comes back from later pages. A folder that's left with no icons goes. A page that this empties is removed, but one page always remains.
-- A change is refused if an icon is listed twice, is already there or isn't there to remove, the dock or folder lacks room, the page doesn't exist, or the slot holds no folder.
 - A long list costs about as much as making a new board.
-- The same page stays showing, even if its number changes. If it's removed, the next shows, or else the last.
-- An open folder stays open wherever it moves, and closes if it dissolves or goes. The page doesn't turn to follow it.
+- The page doesn't turn to follow an open folder that spills.
 - If several reasons apply, a refusal gives a repeat in the list first, then the first listed icon that's at fault, and then the destination.
 - An empty list changes nothing, but its destination still has to exist.
 
 ### Changes during a drag
-- A change is saved at once. It goes by the slots and room of the saved arrangement, where the held item still has its place.
+- A change goes by the room in the saved arrangement, where the held item still has its place.
 - The held item is drawn just where it was, at the same size. It now comes from wherever the change has put it, which is its folder's slot if that dissolved.
 - A held folder takes the change too. If it dissolves, I hold its last icon. If all that I hold is removed, the drag ends as with a cancel.
 - A gap where the item came from moves with that place. Any other keeps its slot, or follows the last item if there are now too few. It goes back to where the item came from if its page is removed, its folder dissolves or its dock is now full. A dock always has room for the gap of its own item.
 - If what I hold, or what's drawn in the slot under my pointer, differs in any way, any preview goes, and the waits for a folder and a push start again at the drag's latest time. A gap differs from an empty slot. The wait for a page turn goes on.
 - After a change the pointer is over whatever is now under it, even if it hasn't moved since the grab, or a folder was covering that.
-- The new page that I've turned to stays showing, and an add can fill it. If every page is emptied, the one that's showing is the one that remains.
+- The new page that I've turned to stays showing, even just after an empty page, and an add can fill it. If every page is emptied, the one that's showing is the one that remains.
 - If a change removes the page that's showing while I'm at an edge, a drop there lands as it does after a turn.

@@ -326,7 +326,7 @@ pub fn Board.drop(edit self, point: Point, time: Duration) -> Drop? {
   dropped
 }
 
-// Ends any drag, and puts everything back as it was before the grab.
+// Ends any drag, and puts everything back as it was before the grab, apart from any changes since.
 pub fn Board.cancel(edit self) {
   claim never panics
   claim not @is_dragging()

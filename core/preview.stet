@@ -1,7 +1,7 @@
 // The arrangement as it looks during a drag, with a gap for the item that's held.
 //
-// Each look is one move away from the arrangement that the drag started with, and is never made
-// from the look before it. That's why spilled icons come back when the gap moves on.
+// Each look is one move away from the saved arrangement, and is never made from the look before it.
+// That's why spilled icons come back when the gap moves on.
 import ./arrangement { Area, Arrangement, Capacity, Folder, Item, Place, Slot, as_folder }
 import ./moves { can_group, closed_up, is_inside, moved }
 import ./order { Remnant, keeps_the_rest, rest_of }
