@@ -1,14 +1,14 @@
 # Notes
 
 ## Open questions
-- **May an add name a slot on the new page that a drag has turned to?** The ticket says that an add can fill that page, and also that changes and a cancel leave what they would have with no drag. With no drag the page doesn't exist, so naming it is refused. A default add or a spill does fill it.
+- **Should a drop still be undoable after an add, a remove or a rename?** The undo ticket doesn't say. Going back to the arrangement from before the drag would lose an added icon, bring back a removed one or lose a new name, against rules 1 and 12. So a change that alters the arrangement leaves nothing to undo. Keeping both would need rules for cases such as an add to the folder that the drop made, or to the dock slot that it freed.
 
 ## Rules that must always hold
 A *change* is an add, a remove or a rename.
 
 1. The board has exactly the icons that I supplied or added and haven't removed, and one copy of each.
 2. No page, folder or dock holds more than it has room for.
-3. I only get a folder by pausing over an icon's center. Moving past an icon in the gap's row pushes it aside.
+3. I only get a new folder by pausing over an icon's center. Moving past an icon in the gap's row pushes it aside.
 4. A folder that's down to one icon turns back into that icon.
 5. Icons that my drag spilled onto later pages come back when I move on.
 6. My drag alters nothing for good until I drop, and canceling puts back all that it moved. A drop that returns the item leaves the arrangement as it was.
@@ -17,8 +17,10 @@ A *change* is an add, a remove or a rename.
 9. Without a pause or a drop, my drag pushes aside only items in the gap's row.
 10. An item that I could group with never moves while I stay over its center, unless a change moves it.
 11. Holding an item where I picked it up never turns the page, even if my finger trembles by up to half the edge width. A change may renumber or remove the page.
-12. A drag never undoes a change. Changes and then a cancel leave just what those changes would have left with no drag.
+12. Neither a drag nor an undo ever takes back a change. Changes and then a cancel leave just what those changes would have left with no drag.
 13. A change happens whole, or is refused with the reason and alters nothing.
+14. Undoing a drop straight away leaves just the arrangement, page and open folder that canceling that drag would have left. A drop that returns its item doesn't count as one to undo.
+15. An undo works just when asking says that it would, and one that doesn't work alters nothing.
 
 ## Other rules
 - The dock has a fixed place and size, and stays on screen as pages turn. Icons go into it and out of it.
@@ -57,5 +59,11 @@ A *change* is an add, a remove or a rename.
 - A gap where the item came from moves with that place. Any other keeps its slot, or follows the last item if there are now too few. It goes back to where the item came from if its page is removed, its folder dissolves or its dock is now full. A dock always has room for the gap of its own item.
 - If what I hold, or what's drawn in the slot under my pointer, differs in any way, any preview goes, and the waits for a folder and a push start again at the drag's latest time. A gap differs from an empty slot. The wait for a page turn goes on.
 - After a change the pointer is over whatever is now under it, even if it hasn't moved since the grab, or a folder was covering that.
-- The new page that I've turned to stays showing, even just after an empty page, and an add can fill it. If every page is emptied, the one that's showing is the one that remains.
+- The new page that I've turned to stays showing, even just after an empty page, and a default add or a spill can fill it. An add that names a slot on it is refused. If every page is emptied, the one that's showing is the one that remains.
 - If a change removes the page that's showing while I'm at an edge, a drop there lands as it does after a turn.
+
+### Undo
+- An undo takes back the last drop, one step only and with no redo. It does nothing while an item is held.
+- A canceled drag, a drop that returns its item, showing a page, and opening or closing a folder all leave the last drop undoable.
+- A change after the drop leaves nothing to undo, even if it's made during a later drag, or another change reverses it. One that's refused, has an empty list or gives a folder the name that it has doesn't count.
+- A change during the drag that's undone stays, as it would after a cancel.
