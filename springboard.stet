@@ -52,14 +52,19 @@ pub type FolderPreview = scenes.FolderPreview
 pub type Drop = drags.Drop
 pub type Outcome = drags.Outcome
 
+// What canceling a drag would have left.
+data Snapshot { arrangement: Arrangement, view: View }
+
 pub type Board {
   pub readonly layout: Layout,
   timing: Timing,
-  // As of the last drop or change. A drag in progress doesn't alter it, so it's always safe to
-  // save.
+  // As of the last drop, undo or change. A drag in progress doesn't alter it, so it's always safe
+  // to save.
   pub readonly arrangement: Arrangement,
   view: View = View {},
   drag: Drag? = none,
+  // What an undo goes back to, if there's a drop to take back.
+  before_drop: Snapshot? = none,
 }
   // No icon is repeated, and none is lost or gained unless the caller removes or adds it.
   claim every icon: Icon { @arrangement.copies(icon) <= 1 }
@@ -70,11 +75,11 @@ pub type Board {
   // Nothing is over its capacity, and every folder has at least two icons.
   claim @arrangement.fits(@layout.capacity())
 
-  // Only a drop or a change alters the arrangement.
-  claim every method except [drop, add, remove, rename] { @arrangement == old @arrangement }
+  // Only a drop, an undo or a change alters the arrangement.
+  claim every method except [drop, undo, add, remove, rename] { @arrangement == old @arrangement }
 
   // Nor does anything else in a drag change the page or the folder that a cancel goes back to.
-  claim every method except [drop, show_page, open_folder, close_folder, add, remove] {
+  claim every method except [drop, undo, show_page, open_folder, close_folder, add, remove] {
     @view == old @view
   }
   claim every method except [drop, add, remove] {
@@ -321,7 +326,8 @@ pub fn Board.drop(edit self, point: Point, time: Duration) -> Drop? {
   }
 
   dropped = drag.finish()
-  @arrangement = dropped.arrangement
+  arrangement = replace(edit @arrangement, dropped.arrangement)
+  if dropped.outcome is not :returned { @before_drop = Snapshot { arrangement, view: @view } }
   @view = drag.view
   dropped
 }
@@ -332,6 +338,26 @@ pub fn Board.cancel(edit self) {
   claim not @is_dragging()
 
   @drag = none
+}
+
+// Whether `undo` would work now.
+pub fn Board.can_undo(self) -> Bool {
+  claim never panics
+
+  not @is_dragging() and @before_drop is not none
+}
+
+// Takes back the last drop that didn't return its item, as if that drag had been canceled. Returns
+// false during a drag, or if there's no such drop, or if an undo or a change has altered the
+// arrangement since.
+pub fn Board.undo(edit self) -> Bool {
+  claim never panics
+
+  if @is_dragging() { return false }
+  snapshot = @before_drop.take() else return false
+  @arrangement = snapshot.arrangement
+  @view = snapshot.view
+  true
 }
 
 // Adds icons, in order. This and the next two are the changes. Each is saved at once, or else fails
@@ -355,7 +381,7 @@ pub fn Board.add(edit self, icons: [Icon], to: Destination = :first_room) fails 
   }
 
   change = changes.added(@arrangement, icons, to, @layout.capacity())
-  take_in(change, edit @arrangement, edit @view, edit @drag)
+  take_in(change, edit @arrangement, edit @view, edit @drag, edit @before_drop)
 }
 
 // Removes icons, wherever they are.
@@ -376,7 +402,7 @@ pub fn Board.remove(edit self, icons: [Icon]) fails ChangeError {
   }
 
   change = changes.removed(@arrangement, icons)
-  take_in(change, edit @arrangement, edit @view, edit @drag)
+  take_in(change, edit @arrangement, edit @view, edit @drag, edit @before_drop)
 }
 
 // Renames the folder that a slot holds.
@@ -391,7 +417,7 @@ pub fn Board.rename(edit self, slot: Slot, name: Str) fails ChangeError {
   }
 
   change = changes.renamed(@arrangement, slot, name)
-  take_in(change, edit @arrangement, edit @view, edit @drag)
+  take_in(change, edit @arrangement, edit @view, edit @drag, edit @before_drop)
 }
 
 // The arrangement, and the view that a cancel goes back to, owe nothing to any drag.
@@ -399,7 +425,15 @@ spec fn Board.has_taken(self, change: Change, before: Board) -> Bool {
   @arrangement == change.after and @view == before.view.after(change, before.arrangement)
 }
 
-fn take_in(take change: Change, edit arrangement: Arrangement, edit view: View, edit drag: Drag?) {
+fn take_in(
+  take change: Change,
+  edit arrangement: Arrangement,
+  edit view: View,
+  edit drag: Drag?,
+  edit before_drop: Snapshot?,
+) {
+  // An undo would take the change back too, and so could lose an icon or bring back a removed one.
+  if before_drop is not none and change.after != arrangement { before_drop = none }
   view = view.after(change, arrangement)
   if drag is some(before) { drag = drags.carried_on(before, change) }
   arrangement = change.after

@@ -22,3 +22,5 @@ pub const strip = Layout {
   dock: Grid { top: 640, columns: 2, slot_width: 90, slot_height: 100 },
   folder: Grid { left: 45, top: 150, columns: 3, slot_width: 90, slot_height: 100 },
 }
+
+pub fn board_of(text: Str) -> Board { Board(strip, arranged(text)) }
