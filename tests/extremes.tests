@@ -15,6 +15,7 @@ type Call =
   | tap(Where)
   | tick
   | cancel
+  | undo
   | show_page(Int)
   | open(Slot)
   | close
@@ -59,6 +60,7 @@ test "no call panics or loses an icon" (
       }
       :tick => board.tick(time)
       :cancel => board.cancel()
+      :undo => _ = board.undo()
       :show_page(number) => _ = board.show_page(number)
       :open(slot) => _ = board.open_folder(slot)
       :close => _ = board.close_folder()

@@ -1,5 +1,5 @@
-// Random drags over crowded boards of any shape, with and without changes along the way, which are
-// compared with the model after every event.
+// Random drags over crowded boards of any shape, with and without changes and undos along the way,
+// which are compared with the model after every event.
 import random { Rng }
 import springboard { Arrangement, Board, Drop, Item, Layout, Outcome, Point, Timing }
 import ../core/notation { in_dock, on_page, phone }
@@ -16,30 +16,49 @@ test "random drags keep every rule through changes" (seed: u32) {
   _ = play(seed, change_rate: each(0.1, 0.5))
 }
 
+test "random drags keep every rule through undos" (seed: u32) {
+  _ = play(seed, change_rate: each(0.0, 0.05), undo_rate: 0.4)
+}
+
 test "the random drags reach every outcome often" {
   var outcomes = List<Outcome>()
   for seed in 0..300 { outcomes += play(seed) }
   for outcome in Outcome.all { expect outcomes.count(seen => seen == outcome) >= 10 }
 }
 
-fn play(seed: Int, change_rate: F64 = 0.0) -> List<Outcome> {
+fn play(seed: Int, change_rate: F64 = 0.0, undo_rate: F64 = 0.0) -> List<Outcome> {
   var rng = random.new(seed), outcomes = List<Outcome>()
   layout = if rng.chance(0.2) { phone } else { any_layout(edit rng) }
   timing = if rng.chance(0.2) { Timing {} } else { any_timing(edit rng) }
   var board = Board(layout, crowded(edit rng, layout), timing)
+  var undoable: Screen? = none
   for _ in 0..12 {
     _ = board.show_page(rng.below(4))
     tapped = if rng.chance(0.7) { on_page(board.page(), rng.below(6)) } else { in_dock(0) }
     _ = board.open_folder(tapped.slot)
-    if wander(edit board, timing, change_rate, edit rng) is some(outcome) { outcomes.push(outcome) }
+    check_undo(board, undoable)
+    if undo_rate > 0.0 and rng.chance(undo_rate) {
+      expect board.undo() == (undoable.take() is not none)
+    }
+
+    if wander(edit board, edit undoable, timing, change_rate, edit rng) is some(outcome) {
+      outcomes.push(outcome)
+    }
   }
 
   outcomes
 }
 
 // Makes one drag. Its twin gets the same events with extra ticks, which must make no difference.
-// The idle board gets only the changes, and is what a cancel has to leave.
-fn wander(edit board: Board, timing: Timing, change_rate: F64, edit rng: Rng) -> Outcome? {
+// The idle board gets only the changes, and is what a cancel has to leave. `undoable` is the
+// model's answer to what an undo would show between drags.
+fn wander(
+  edit board: Board,
+  edit undoable: Screen?,
+  timing: Timing,
+  change_rate: F64,
+  edit rng: Rng,
+) -> Outcome? {
   layout = board.layout
   var before = screen_of(board), idle = copy board
   var point = to_grab(edit rng, before.scene(), layout), now = rng.between(-9, 9) * 1s
@@ -56,12 +75,15 @@ fn wander(edit board: Board, timing: Timing, change_rate: F64, edit rng: Rng) ->
     twin.move_to(point, now)
     model.move_to(point, now)
     expect twin.scene() == board.scene() and board.arrangement == before.shown
+    expect not board.can_undo() and not board.undo()
     check_drawing(board, model)
     while change_rate > 0.0 and rng.chance(change_rate) {
       request = any_request(edit rng, board.arrangement, board.scene())
       if not check_change(edit board, request) { continue }
       expect check_change(edit twin, request) and check_change(edit idle, request)
-      before = before.after(request)
+      changed = before.after(request)
+      if changed.shown != before.shown { undoable = none }
+      before = changed
       var canceled = copy board
       canceled.cancel()
       expect screen_of(canceled) == before and screen_of(idle) == before
@@ -80,7 +102,20 @@ fn wander(edit board: Board, timing: Timing, change_rate: F64, edit rng: Rng) ->
   // The drop may be the first news of a wait, or of a move.
   if rng.chance(0.5) { now += next_delay(edit rng, timing) }
   if rng.chance(0.3) { point = next_point(edit rng, point, layout, timing) }
-  check_drop(edit board, edit model, point, now)
+  outcome = check_drop(edit board, edit model, point, now)
+  if outcome is not :returned { undoable = before }
+  check_undo(board, undoable)
+  outcome
+}
+
+// Tries two undos on a copy of the board.
+fn check_undo(board: Board, undoable: Screen?) {
+  var undone = copy board
+  expect board.can_undo() == (undoable is not none) and undone.undo() == board.can_undo()
+  expected = undoable else screen_of(board)
+  expect screen_of(undone) == expected and undone.scene() == expected.scene()
+  expect all_icons(undone.arrangement) == all_icons(board.arrangement)
+  expect not undone.can_undo() and not undone.undo() and screen_of(undone) == expected
 }
 
 // This and check_drop also test the spec's rules directly, in case the model shares a mistake.
