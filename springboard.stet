@@ -150,6 +150,21 @@ pub type Board {
     }
   }
 
+  // An undo would leave the same icons, on a board that keeps the rules.
+  claim if @before_drop is some(snapshot) {
+    snapshot.arrangement.is_rearranged(@arrangement, @layout.capacity())
+      and snapshot.view.is_of(snapshot.arrangement)
+  }
+
+  // A drop can be undone until a change alters the arrangement, so no undo takes back a change.
+  claim every method except [drop, undo] {
+    if @arrangement == old @arrangement {
+      @before_drop == old @before_drop
+    } else {
+      @before_drop is none
+    }
+  }
+
   claim @view.is_of(@arrangement)
   claim if @drag is some(drag) {
     drag.preview.start == @arrangement
@@ -172,6 +187,8 @@ pub fn Board.new(layout: Layout, take arrangement: Arrangement, timing: Timing =
   claim if succeeds {
     result.arrangement.pages == if given.pages.is_empty() { [[]] } else { given.pages }
   }
+
+  claim if succeeds { result.before_drop is none }
 
   arrangements.check(arrangement, layout.capacity())
   if arrangement.pages.is_empty() { arrangement.pages.push([]) }
@@ -282,6 +299,13 @@ pub fn Board.drop(edit self, point: Point, time: Duration) -> Drop? {
     dropped.place == before.preview.origin and @arrangement == old @arrangement
   }
 
+  // An undo goes back to before this drop, unless nothing was held or the item has returned.
+  claim if result is some(dropped) and dropped.outcome is not :returned {
+    @before_drop == Snapshot { arrangement: old @arrangement, view: old @view }
+  } else {
+    @before_drop == old @before_drop
+  }
+
   // Without a pause over a center, nothing is grouped.
   claim if old @drag is some(before)
       and not before.gesture.has_paused_by(time, @timing.group_delay) {
@@ -351,7 +375,18 @@ pub fn Board.can_undo(self) -> Bool {
 // false during a drag, or if there's no such drop, or if an undo or a change has altered the
 // arrangement since.
 pub fn Board.undo(edit self) -> Bool {
+  spec before = old self
+
   claim never panics
+  claim result == before.can_undo()
+  claim if not before.is_dragging() and before.before_drop is some(snapshot) {
+    result
+      and @arrangement == snapshot.arrangement
+      and @view == snapshot.view
+      and @before_drop is none
+  } else {
+    not result and identical(self, before)
+  }
 
   if @is_dragging() { return false }
   snapshot = @before_drop.take() else return false
