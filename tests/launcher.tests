@@ -24,3 +24,7 @@ pub const strip = Layout {
 }
 
 pub fn board_of(text: Str) -> Board { Board(strip, arranged(text)) }
+
+pub fn has_gap_at(board: Board, index: Size) -> Bool {
+  board.scene().held?.gap == board.layout.page.slot_rect(index)
+}

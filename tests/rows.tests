@@ -4,12 +4,8 @@ import springboard { Board, Place, Point, Tile, Timing }
 import ../core/notation { arranged, on_page }
 import ./chance { any_layout, any_timing, crowded, next_delay, next_point, to_grab }
 import ./finger { Finger, drawn }
-import ./launcher { grabbed, launcher }
+import ./launcher { grabbed, has_gap_at, launcher }
 import ./model_pointer { middle, rect_at }
-
-fn has_gap_at(board: Board, index: Size) -> Bool {
-  board.scene().held?.gap == launcher.page.slot_rect(index)
-}
 
 test "an icon in another row waits for a drag that crosses its neighbor, or an empty slot" {
   (before, after) = each(("a b c d e f g h", "a b c e+d f g h"), ("a b c d e", "a b c e+d"))
