@@ -1,8 +1,13 @@
 // Movement only pushes an item that offers a folder from beyond its center.
-import springboard { Board, Layout, Point }
+import random
+import springboard { Area, Board, Item, Layout, Point, Tile }
 import ../core/notation { arranged, on_page }
+import ./chance { any_layout, any_request, any_timing, crowded, next_delay, next_point, to_grab }
 import ./finger { Finger }
 import ./launcher { grabbed, has_gap_at, launcher, strip }
+import ./model { icons_in }
+import ./model_pointer { middle, rects, slot_of, spot_at }
+import ./random_changes { check_change }
 
 test "backing away from a preview returns the icon" {
   var board = grabbed("a b c", Point(45, 50))
@@ -67,4 +72,64 @@ test "backing away from a folder that has just filled doesn't push the icon befo
   board.move_to(Point(135, 50), 150ms)
   expect has_gap_at(board, 0)
   expect board.drop(Point(135, 50), 650ms)?.arrangement == arranged("b+a x+y+z")
+}
+
+test "any item that a move pushes offered no folder, or had its center passed" (seed: u32) {
+  var rng = random.new(seed)
+  layout = any_layout(edit rng)
+  timing = any_timing(edit rng)
+  var board = Board(layout, crowded(edit rng, layout), timing), point = Point(0, 0), now = 0s
+  _ = board.open_folder(on_page(0, rng.below(6)).slot)
+  for _ in 0..200 {
+    if not board.is_dragging() {
+      point = to_grab(edit rng, board.scene(), layout)
+      if not board.grab(point, now) { continue }
+    }
+
+    // The tick does all that a pause would, so the rest is the move's doing.
+    now += next_delay(edit rng, timing)
+    board.tick(now)
+    from = replace(edit point, next_point(edit rng, point, layout, timing))
+    check_move(edit board, from, point, now)
+    if rng.chance(0.2) {
+      _ = check_change(edit board, any_request(edit rng, board.arrangement, board.scene()))
+    }
+  }
+}
+
+fn check_move(edit board: Board, from: Point, to: Point, now: Duration) {
+  var before = copy board
+  board.move_to(to, now)
+  area = area_at(board, to) else return
+  if before.scene().open_folder is not none { return }
+
+  // It isn't a push when the gap goes back because the pointer has left its page or dock.
+  if area_at(before, from) != area { before.move_to(Point(0, 9999), now) }
+  held = before.scene().held else panic("nothing is held")
+  for tile in tiles_in(before, area) {
+    if tiles_in(board, area).has(tile) or not can_group(held.item, tile.item, board.layout) {
+      continue
+    }
+
+    gap = held.gap else panic("an item was pushed toward no gap")
+    for x in tile.rect.left..tile.rect.left + tile.rect.width {
+      reach = tile.rect.width * board.layout.center_percent / 200
+      if (x - middle(tile.rect).x).abs() <= reach {
+        expect gap.left < x < to.x or to.x < x < gap.left
+      }
+    }
+  }
+}
+
+fn area_at(board: Board, point: Point) -> Area? {
+  spot = spot_at(board.layout, board.page(), false, point)
+  if spot is :edge(_) { :page(board.page()) } else { slot_of(spot)?.area }
+}
+
+fn tiles_in(board: Board, area: Area) -> List<Tile> {
+  if area is :page(number) { board.page_tiles(number) } else { board.scene().dock }
+}
+
+fn can_group(held: Item, target: Item, layout: Layout) -> Bool {
+  held is :icon(_) and icons_in(target).size < rects(layout.folder).size
 }
