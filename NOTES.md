@@ -8,7 +8,7 @@ A *change* is an add, a remove or a rename.
 
 1. The board has exactly the icons that I supplied or added and haven't removed, and one copy of each.
 2. No page, folder or dock holds more than it has room for.
-3. I only get a new folder by pausing over an icon's center. Moving past an icon in the gap's row pushes it aside.
+3. I only get a new folder by pausing over an icon's center. Moving past an icon in the gap's row, away from the gap, pushes it aside.
 4. A folder that's down to one icon turns back into that icon.
 5. Icons that my drag spilled onto later pages come back when I move on.
 6. My drag alters nothing for good until I drop, and canceling puts back all that it moved. A drop that returns the item leaves the arrangement as it was.
@@ -21,6 +21,7 @@ A *change* is an add, a remove or a rename.
 13. A change happens whole, or is refused with the reason and alters nothing.
 14. Undoing a drop straight away leaves just the arrangement, page and open folder that canceling that drag would have left. A drop that returns its item doesn't count as one to undo.
 15. An undo works just when asking says that it would, and one that doesn't work alters nothing.
+16. Movement only pushes an item that I could group with once its center is between me and the gap.
 
 ## Other rules
 - The dock has a fixed place and size, and stays on screen as pages turn. Icons go into it and out of it.
@@ -28,7 +29,8 @@ A *change* is an add, a remove or a rename.
 - Items fill a page from its first slot, so one that's dropped on an empty slot goes after the last item.
 - The pointer's position decides what a drag is over, and not the middle of the held icon.
 - Speed is the farthest that the pointer has been from its latest point in the last 100 ms, divided by that time. It isn't rounded. Each move is measured, even if several come at one instant, but later moves only look back to the last of those.
-- A fast move passes one slot: the one that it's in, if it's off that slot's center and heading away, or else the one that it just left. That slot is pushed if it's in the gap's row, even when the pointer has left it for another row of the same page or dock.
+- A fast move passes one slot: the one that it's in, if it's off that slot's center and heading away, or else the one that it just left. That slot is pushed if it's in the gap's row and rule 16 allows, even when the pointer has left it for another row of the same page or dock.
+- Rule 16 covers every item that a push would shift, including the folder that my icon came from. If one of them hasn't been passed, none moves, even if the slot that I left offers no folder.
 - When a move sends the gap back to where the item came from, the gap's row for that move is the one that it went back to.
 - The wait to push an icon starts again while the pointer is still creeping toward its center.
 - A folder preview stays until the pointer leaves that center, however fast it moves inside it.

@@ -3,8 +3,8 @@ import ./arrangement { Area, Arrangement, Icon, Item, Place, Slot }
 import ./changes { Change }
 import ./gesture { Gesture, Timing }
 import ./layout {
-  Coordinate, Layout, Point, Rect, is_in_center, is_level, nearest_index, rect_of, share_a_row,
-  slot_at, zone_at,
+  Coordinate, Layout, Point, Rect, is_in_center, is_level, is_past_center, nearest_index, rect_of,
+  share_a_row, slot_at, zone_at,
 }
 import ./moves { can_group, is_grouping, is_inside }
 import ./order { keeps_the_rest }
@@ -295,9 +295,27 @@ fn Drag.make_way(edit self, slot: Slot) {
   claim @preview.gap == old @preview.gap
     or (@preview.has_gap_in(slot.area) and is_level(@layout, @preview.gap.slot, old @preview.gap))
 
-  if @preview.gap.in_folder is none and share_a_row(@layout, slot, @preview.gap.slot) {
+  if @preview.gap.in_folder is none
+      and share_a_row(@layout, slot, @preview.gap.slot)
+      and @has_passed_offers_up_to(slot) {
     @preview.push_aside(slot)
   }
+}
+
+// A push shifts every item from the gap to the slot. Until the pointer is past one that offers a
+// folder, that could slide it under a pointer that's backing off, or away from one that's coming.
+fn Drag.has_passed_offers_up_to(self, slot: Slot) -> Bool {
+  gap = @preview.gap.slot
+  end = @preview.gap_for(slot).slot
+  for index in min(gap.index, end.index)..=max(gap.index, end.index) {
+    shifted = Slot { ..slot, index }
+    if not is_past_center(@layout, shifted, gap, @gesture.trail.point)
+        and @preview.offer_at(shifted) is not none {
+      return false
+    }
+  }
+
+  true
 }
 
 // The held item stays under the pointer just as it was grabbed.

@@ -136,12 +136,15 @@ pub fn share_a_row(layout: Layout, a: Slot, b: Slot) -> Bool {
 
 // The slot under a point while the given page is showing. The dock is in front of the page.
 pub fn slot_at(layout: Layout, point: Point, page: Size) -> Slot? {
+  claim if result is some(slot) { has_slot(layout, slot) }
+
   if layout.dock?.index_at(point) is some(index) { return Slot { area: :dock, index } }
   Slot { area: :page(page), index: try layout.page.index_at(point) }
 }
 
 // An edge never covers the dock or a slot's center, so every icon can be paused over.
 pub fn zone_at(layout: Layout, point: Point, page: Size) -> Zone {
+  claim if result.slot() is some(slot) { has_slot(layout, slot) }
   claim if result is :center(slot) {
     is_in_center(layout, slot, point) and (slot.area is :dock or slot.area == :page(page))
   }
@@ -166,6 +169,17 @@ fn is_central(layout: Layout, slot: Slot, point: Point) -> Bool {
     and (point.y - center.y).abs() * 200 <= grid.slot_height * layout.center_percent
 }
 
+// Whether all of a slot's center is between the point and a gap in its row. Height doesn't count.
+pub fn is_past_center(layout: Layout, slot: Slot, gap: Slot, point: Point) -> Bool {
+  grid = grid_of(layout, slot.area)
+  middle = grid.slot_center(slot.index).x
+  reach = grid.slot_width * layout.center_percent / 200
+  if slot.index < gap.index { return point.x < middle - reach }
+
+  // A center that fills its slot stops where the next slot starts.
+  point.x > middle + reach or point.x >= grid.slot_rect(slot.index).left + grid.slot_width
+}
+
 fn edge_at(layout: Layout, point: Point) -> Side? {
   page = layout.page
   if not (page.top <= point.y < page.top + page.rows * page.slot_height) { return none }
@@ -175,6 +189,11 @@ fn edge_at(layout: Layout, point: Point) -> Side? {
 }
 
 // The claims are written in these terms, which share no code with the functions above.
+
+pub spec fn has_slot(layout: Layout, slot: Slot) -> Bool {
+  grid = (if slot.area is :dock { layout.dock } else { some(layout.page) }) else return false
+  slot.index < grid.columns * grid.rows
+}
 
 // The point is in the slot, and within the middle `center_percent` of its width and of its height.
 pub spec fn is_in_center(layout: Layout, slot: Slot, point: Point) -> Bool {

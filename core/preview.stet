@@ -88,7 +88,7 @@ pub fn Preview.push_aside(edit self, slot: Slot) {
   @move_gap(@gap_for(slot))
 }
 
-fn Preview.gap_for(self, slot: Slot) -> Place {
+pub fn Preview.gap_for(self, slot: Slot) -> Place {
   others = @start.items(slot.area).size - if is_slot_of(@origin, slot.area) { 1 } else { 0 }
   Place { slot: Slot { ..slot, index: min(slot.index, others) } }
 }

@@ -7,8 +7,8 @@ import springboard {
 import ./model { icons_in, items_in, marked, marker, place_of, replaced, tidied, without }
 import ./model_changes { Request, granted, page_after, traced }
 import ./model_pointer {
-  Sample, Spot, area_rects, arrival, covers, departure, nearest_slot, paused_on_rim, paused_over,
-  rect_at, rects, rested_in_center, slot_of, slot_under, spot_at, swept_past,
+  Sample, Spot, area_rects, arrival, covers, departure, is_beyond, nearest_slot, paused_on_rim,
+  paused_over, rect_at, rects, rested_in_center, slot_of, slot_under, spot_at, swept_past,
 }
 
 // What's on the screen, during a drag or between drags.
@@ -196,10 +196,20 @@ fn ModelDrag.under_pointer(self) -> Item? {
   items_in(@screen().shown, slot.area).get(slot.index)
 }
 
-// Pushes a slot only if it's level with the gap.
+// Pushes a slot only if it's level with the gap, and the pointer is beyond the center of each item
+// that would move and offers a folder.
 fn ModelDrag.sweep(edit self, slot: Slot) {
   is_level = rect_at(@layout, @gap).top == rect_at(@layout, Place { slot }).top
-  if @has_gap_in(slot.area) and is_level { @push(slot) }
+  if not (@has_gap_in(slot.area) and is_level) { return }
+  var pushed = copy self
+  pushed.push(slot)
+  (after, point) = (pushed.screen().tiles(slot.area), @path[@path.size - 1].point)
+  for tile in @screen().tiles(slot.area) {
+    if after.has(tile) or @folder_at(tile.place.slot) is none { continue }
+    if not is_beyond(@layout, tile.rect, rect_at(@layout, @gap), point) { return }
+  }
+
+  @gap = pushed.gap
 }
 
 // Puts the gap in a slot, or as near to it as the other items reach.

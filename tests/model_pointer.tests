@@ -170,6 +170,14 @@ pub fn swept_past(path: [Sample], timing: Timing, layout: Layout) -> Slot? {
   if left == slot_of(path[at].spot) { none } else { left }
 }
 
+// Whether a point is strictly beyond the whole of a slot's center, on the side away from the gap.
+pub fn is_beyond(layout: Layout, rect: Rect, gap: Rect, point: Point) -> Bool {
+  List
+    .filled_by(rect.width, offset => rect.left + offset)
+    .filter(x => (x - middle(rect).x).abs() <= rect.width * layout.center_percent / 100 / 2)
+    .all(x => if gap.left < rect.left { point.x > x } else { point.x < x })
+}
+
 // Where the pointer spent any time in the 100 ms before a sample, oldest first.
 fn recent_points(path: [Sample], at: Int) -> List<Point> {
   var points = List<Point>()

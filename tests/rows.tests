@@ -26,11 +26,12 @@ test "the gap follows a movement along its own row" {
   expect has_gap_at(board, 2)
 }
 
-test "an icon in the gap's row is pushed when the pointer leaves it for another row" {
+test "an icon in the gap's row is pushed when the pointer passes it into another row" {
+  (x, gap) = each((135, 0), (225, 1))
   var board = grabbed("a b c d e f g h", Point(45, 50))
   board.move_to(Point(135, 50), 50ms)
-  board.move_to(Point(135, 150), 100ms)
-  expect has_gap_at(board, 1)
+  board.move_to(Point(x, 150), 100ms)
+  expect has_gap_at(board, gap)
 }
 
 test "a pause in an empty slot's center brings the gap to the end of the page" {
