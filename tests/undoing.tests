@@ -1,7 +1,7 @@
 // Taking back the last drop.
 import springboard { Board, Outcome, Point }
 import ../core/notation { arranged, on_page }
-import ./launcher { board_of }
+import ./launcher { board_of, grabbed }
 import ./model_changes { Request }
 import ./random_changes { check_change }
 
@@ -15,6 +15,14 @@ fn drag(edit board: Board, from: Point, to: Point) -> Outcome? {
 fn after_a_drop(text: Str) -> Board {
   var board = board_of(text)
   expect drag(edit board, Point(45, 50), Point(225, 50)) == :inserted
+  board
+}
+
+// A board whose first icon has been grouped with the second item.
+fn after_grouping(text: Str) -> Board {
+  var board = grabbed(text, Point(45, 50))
+  board.move_to(Point(135, 50), 100ms)
+  expect board.drop(Point(135, 50), 650ms)?.outcome is some(:made_folder | :joined_folder)
   board
 }
 
@@ -119,4 +127,37 @@ test "an undo keeps the changes that were made during its drag" {
   board.rename(on_page(0, 1).slot, "Play")
   expect board.drop(Point(225, 50), 100ms)?.arrangement == arranged("Play:x+y c b p")
   expect board.undo() and board.arrangement == arranged("b Play:x+y c p") and board.page() == 0
+}
+
+test "naming the new folder leaves its drop undoable, even during a later drag" {
+  var board = after_grouping("a b Work:x+y")
+  board.rename(on_page(0, 0).slot, "New")
+  expect board.can_undo()
+  if each(false, true) { expect board.grab(Point(each(45, 135), 50), 1s) }
+  board.rename(on_page(0, 0).slot, "Play")
+  board.cancel()
+  expect board.can_undo() and board.arrangement == arranged("Play:b+a Work:x+y")
+  expect board.undo() and board.arrangement == arranged("a b Work:x+y")
+}
+
+test "renaming another folder, or one that the drop only joined, leaves nothing to undo" {
+  (text, index) = each(("a b Work:x+y", 1), ("a Work:x+y", 0))
+  var board = after_grouping(text)
+  board.rename(on_page(0, index).slot, "Play")
+  expect not board.can_undo() and not board.undo()
+}
+
+test "adding to the new folder leaves nothing to undo, and naming it doesn't bring that back" {
+  var board = after_grouping("a b")
+  board.add(["p"], :folder(on_page(0, 0).slot))
+  board.rename(on_page(0, 0).slot, "Play")
+  expect not board.undo() and board.arrangement == arranged("Play:b+a+p")
+}
+
+test "undoing a later drop keeps a name that was given during its drag" {
+  var board = after_grouping("a b c")
+  expect board.grab(Point(45, 50), 1s)
+  board.rename(on_page(0, 0).slot, "Play")
+  expect board.drop(Point(135, 50), 2s)?.arrangement == arranged("c Play:b+a")
+  expect board.undo() and board.arrangement == arranged("Play:b+a c")
 }
