@@ -1,8 +1,5 @@
 # Notes
 
-## Open questions
-- **Should a drop still be undoable after an add, a remove or a rename?** The undo ticket doesn't say. Going back to the arrangement from before the drag would lose an added icon, bring back a removed one or lose a new name, against rules 1 and 12. So a change that alters the arrangement leaves nothing to undo. Keeping both would need rules for cases such as an add to the folder that the drop made, or to the dock slot that it freed.
-
 ## Rules that must always hold
 A *change* is an add, a remove or a rename.
 
@@ -17,11 +14,12 @@ A *change* is an add, a remove or a rename.
 9. Without a pause or a drop, my drag pushes aside only items in the gap's row.
 10. An item that I could group with never moves while I stay over its center, unless a change moves it.
 11. Holding an item where I picked it up never turns the page, even if my finger trembles by up to half the edge width. A change may renumber or remove the page.
-12. Neither a drag nor an undo ever takes back a change. Changes and then a cancel leave just what those changes would have left with no drag.
+12. Neither a drag nor an undo ever takes back a change, except that the folder that an undone drop made takes its name with it. Changes and then a cancel leave just what those changes would have left with no drag.
 13. A change happens whole, or is refused with the reason and alters nothing.
 14. Undoing a drop straight away leaves just the arrangement, page and open folder that canceling that drag would have left. A drop that returns its item doesn't count as one to undo.
 15. An undo works just when asking says that it would, and one that doesn't work alters nothing.
 16. Movement only pushes an item that I could group with once its center is between me and the gap.
+17. Naming the folder that my drop made never alters whether I can undo, or what an undo leaves.
 
 ## Other rules
 - The dock has a fixed place and size, and stays on screen as pages turn. Icons go into it and out of it.
@@ -67,5 +65,5 @@ A *change* is an add, a remove or a rename.
 ### Undo
 - An undo takes back the last drop, one step only and with no redo. It does nothing while an item is held.
 - A canceled drag, a drop that returns its item, showing a page, and opening or closing a folder all leave the last drop undoable.
-- A change after the drop leaves nothing to undo, even if it's made during a later drag, or another change reverses it. One that's refused, has an empty list or gives a folder the name that it has doesn't count.
-- A change during the drag that's undone stays, as it would after a cancel.
+- A change after the drop leaves nothing to undo, even if it's made during a later drag, or another change reverses it. One that's refused, has an empty list, gives a folder the name that it has or renames the folder that the drop made doesn't count.
+- A change during the drag that's undone stays, as it would after a cancel. That includes a name for the folder that the drop before it made.

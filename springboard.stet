@@ -52,8 +52,9 @@ pub type FolderPreview = scenes.FolderPreview
 pub type Drop = drags.Drop
 pub type Outcome = drags.Outcome
 
-// What canceling a drag would have left.
-data Snapshot { arrangement: Arrangement, view: View }
+// What canceling a drag would have left, and the slot of any folder that its drop made. That slot
+// stays right, since whatever moves an item also ends the undo.
+data Snapshot { arrangement: Arrangement, view: View, new_folder: Slot? }
 
 pub type Board {
   pub readonly layout: Layout,
@@ -157,7 +158,8 @@ pub type Board {
   }
 
   // A drop can be undone until a change alters the arrangement, so no undo takes back a change.
-  claim every method except [drop, undo] {
+  // `rename` claims the same, apart from the name of the drop's new folder.
+  claim every method except [drop, undo, rename] {
     if @arrangement == old @arrangement {
       @before_drop == old @before_drop
     } else {
@@ -301,7 +303,11 @@ pub fn Board.drop(edit self, point: Point, time: Duration) -> Drop? {
 
   // An undo goes back to before this drop, unless nothing was held or the item has returned.
   claim if result is some(dropped) and dropped.outcome is not :returned {
-    @before_drop == Snapshot { arrangement: old @arrangement, view: old @view }
+    @before_drop == Snapshot {
+      arrangement: old @arrangement,
+      view: old @view,
+      new_folder: if dropped.outcome is :made_folder { dropped.place.slot } else { none },
+    }
   } else {
     @before_drop == old @before_drop
   }
@@ -351,7 +357,11 @@ pub fn Board.drop(edit self, point: Point, time: Duration) -> Drop? {
 
   dropped = drag.finish()
   arrangement = replace(edit @arrangement, dropped.arrangement)
-  if dropped.outcome is not :returned { @before_drop = Snapshot { arrangement, view: @view } }
+  if dropped.outcome is not :returned {
+    new_folder: Slot? = if dropped.outcome is :made_folder { dropped.place.slot } else { none }
+    @before_drop = Snapshot { arrangement, view: @view, new_folder }
+  }
+
   @view = drag.view
   dropped
 }
@@ -373,7 +383,7 @@ pub fn Board.can_undo(self) -> Bool {
 
 // Takes back the last drop that didn't return its item, as if that drag had been canceled. Returns
 // false during a drag, or if there's no such drop, or if an undo or a change has altered the
-// arrangement since.
+// arrangement since. Naming the folder that the drop made doesn't count, and the name goes with it.
 pub fn Board.undo(edit self) -> Bool {
   spec before = old self
 
@@ -451,8 +461,15 @@ pub fn Board.rename(edit self, slot: Slot, name: Str) fails ChangeError {
     @has_taken(changes.renamed(before.arrangement, slot, name), before)
   }
 
+  claim if @arrangement == before.arrangement or before.before_drop?.new_folder == slot {
+    @before_drop == before.before_drop
+  } else {
+    @before_drop is none
+  }
+
   change = changes.renamed(@arrangement, slot, name)
-  take_in(change, edit @arrangement, edit @view, edit @drag, edit @before_drop)
+  keeps_undo = @before_drop?.new_folder == slot
+  take_in(change, edit @arrangement, edit @view, edit @drag, edit @before_drop, keeps_undo)
 }
 
 // The arrangement, and the view that a cancel goes back to, owe nothing to any drag.
@@ -466,9 +483,13 @@ fn take_in(
   edit view: View,
   edit drag: Drag?,
   edit before_drop: Snapshot?,
+  keeps_undo: Bool = false,
 ) {
   // An undo would take the change back too, and so could lose an icon or bring back a removed one.
-  if before_drop is not none and change.after != arrangement { before_drop = none }
+  if before_drop is not none and not keeps_undo and change.after != arrangement {
+    before_drop = none
+  }
+
   view = view.after(change, arrangement)
   if drag is some(before) { drag = drags.carried_on(before, change) }
   arrangement = change.after

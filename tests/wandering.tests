@@ -1,14 +1,18 @@
 // Random drags over crowded boards of any shape, with and without changes and undos along the way,
 // which are compared with the model after every event.
 import random { Rng }
-import springboard { Arrangement, Board, Drop, Item, Layout, Outcome, Point, Timing }
+import springboard { Arrangement, Board, Drop, Item, Layout, Outcome, Point, Slot, Timing }
 import ../core/notation { in_dock, on_page, phone }
 import ./chance { any_layout, any_request, any_timing, crowded, next_delay, next_point, to_grab }
 import ./finger { drawn }
-import ./model { all_icons, all_items, icons_in, without }
+import ./model { all_icons, all_items, icons_in, items_in, without }
+import ./model_changes { Request }
 import ./model_drag { ModelDrag, Screen }
 import ./model_pointer { area_rects, rects }
 import ./random_changes { check_change, screen_of }
+
+// The model's answer to what an undo would show, and the icons of any folder that the drop made.
+data Undoable { screen: Screen, new_folder: List<Text>? }
 
 test "random drags keep every rule" (seed: u32) { _ = play(seed) }
 
@@ -31,7 +35,7 @@ fn play(seed: Int, change_rate: F64 = 0.0, undo_rate: F64 = 0.0) -> List<Outcome
   layout = if rng.chance(0.2) { phone } else { any_layout(edit rng) }
   timing = if rng.chance(0.2) { Timing {} } else { any_timing(edit rng) }
   var board = Board(layout, crowded(edit rng, layout), timing)
-  var undoable: Screen? = none
+  var undoable: Undoable? = none
   for _ in 0..12 {
     _ = board.show_page(rng.below(4))
     tapped = if rng.chance(0.7) { on_page(board.page(), rng.below(6)) } else { in_dock(0) }
@@ -50,11 +54,10 @@ fn play(seed: Int, change_rate: F64 = 0.0, undo_rate: F64 = 0.0) -> List<Outcome
 }
 
 // Makes one drag. Its twin gets the same events with extra ticks, which must make no difference.
-// The idle board gets only the changes, and is what a cancel has to leave. `undoable` is the
-// model's answer to what an undo would show between drags.
+// The idle board gets only the changes, and is what a cancel has to leave.
 fn wander(
   edit board: Board,
-  edit undoable: Screen?,
+  edit undoable: Undoable?,
   timing: Timing,
   change_rate: F64,
   edit rng: Rng,
@@ -81,9 +84,8 @@ fn wander(
       request = any_request(edit rng, board.arrangement, board.scene())
       if not check_change(edit board, request) { continue }
       expect check_change(edit twin, request) and check_change(edit idle, request)
-      changed = before.after(request)
-      if changed.shown != before.shown { undoable = none }
-      before = changed
+      undoable = still_undoable(undoable, before, request)
+      before = before.after(request)
       var canceled = copy board
       canceled.cancel()
       expect screen_of(canceled) == before and screen_of(idle) == before
@@ -102,17 +104,40 @@ fn wander(
   // The drop may be the first news of a wait, or of a move.
   if rng.chance(0.5) { now += next_delay(edit rng, timing) }
   if rng.chance(0.3) { point = next_point(edit rng, point, layout, timing) }
-  outcome = check_drop(edit board, edit model, point, now)
-  if outcome is not :returned { undoable = before }
+  Drop { outcome, place, arrangement } = check_drop(edit board, edit model, point, now)
+  if outcome is not :returned {
+    undoable = Undoable {
+      screen: before,
+      new_folder: if outcome is :made_folder { icons_at(arrangement, place.slot) } else { none },
+    }
+  }
+
   check_undo(board, undoable)
+
+  // A random change seldom names the folder that the item is now in.
+  var named = copy board
+  naming = Request.rename(place.slot, "Play")
+  if check_change(edit named, naming) {
+    check_undo(named, still_undoable(undoable, screen_of(board), naming))
+  }
+
   outcome
 }
 
+fn still_undoable(undoable: Undoable?, before: Screen, request: Request) -> Undoable? {
+  is_naming = request is :rename(slot, _) and undoable?.new_folder == icons_at(before.shown, slot)
+  if is_naming or before.after(request).shown == before.shown { undoable } else { none }
+}
+
+fn icons_at(arrangement: Arrangement, slot: Slot) -> List<Text> {
+  icons_in(items_in(arrangement, slot.area)[slot.index])
+}
+
 // Tries two undos on a copy of the board.
-fn check_undo(board: Board, undoable: Screen?) {
+fn check_undo(board: Board, undoable: Undoable?) {
   var undone = copy board
   expect board.can_undo() == (undoable is not none) and undone.undo() == board.can_undo()
-  expected = undoable else screen_of(board)
+  expected = undoable?.screen else screen_of(board)
   expect screen_of(undone) == expected and undone.scene() == expected.scene()
   expect all_icons(undone.arrangement) == all_icons(board.arrangement)
   expect not undone.can_undo() and not undone.undo() and screen_of(undone) == expected
@@ -131,7 +156,7 @@ fn check_drawing(board: Board, model: ModelDrag) {
   check_the_rest(shown, start, held, board.layout)
 }
 
-fn check_drop(edit board: Board, edit model: ModelDrag, point: Point, now: Duration) -> Outcome {
+fn check_drop(edit board: Board, edit model: ModelDrag, point: Point, now: Duration) -> Drop {
   start = board.arrangement
   held = board.scene().held?.item else panic("nothing is held")
   (expected, screen) = model.drop(point, now)
@@ -143,7 +168,7 @@ fn check_drop(edit board: Board, edit model: ModelDrag, point: Point, now: Durat
   expect all_icons(after) == all_icons(start) and after.item_at(dropped.place) == held
   expect (dropped.outcome is :returned) == (after == start)
   check_the_rest(after, start, held, board.layout)
-  dropped.outcome
+  dropped
 }
 
 // Everything fits, and the items that aren't held keep their order and their folders.
