@@ -143,8 +143,20 @@ pub type Board {
     if @drag is some(drag) { old @drag is some(before) and drag.has_kept_its_aim(before) }
   }
 
-  // No page turns until the pointer has been more than half the edge width from the grab.
-  claim if @drag is some(drag) and not drag.gesture.has_set_off { drag.view.page == @view.page }
+  // Until the pointer has been more than half the edge width from the grab, no page turns, nothing
+  // is pushed, and no folder is offered, reordered or closed.
+  claim if @drag is some(drag) and not drag.gesture.has_set_off {
+    drag.view.page == @view.page
+      and drag.preview.gap == drag.preview.origin
+      and drag.offer() is none
+  }
+
+  claim every method except [add, remove, rename] {
+    if old @drag is some(before) and @drag is some(drag) and not drag.gesture.has_set_off {
+      drag.view == before.view
+    }
+  }
+
   claim every method {
     if old @drag is some(before) and @drag is some(drag) {
       drag.gesture.only_sets_off_far_away(before.gesture, @layout.edge_width)
@@ -299,6 +311,13 @@ pub fn Board.drop(edit self, point: Point, time: Duration) -> Drop? {
   // An item that has returned is where it was picked up, and nothing has changed.
   claim if old @drag is some(before) and result is some(dropped) and dropped.outcome is :returned {
     dropped.place == before.preview.origin and @arrangement == old @arrangement
+  }
+
+  // If the pointer never went beyond a tremor, the item returns, and the same page and folder show.
+  claim if old @drag is some(before)
+      and not before.gesture.has_set_off
+      and not before.gesture.is_far_from_grab(point, @layout.edge_width) {
+    result?.outcome is some(:returned) and @view == before.view
   }
 
   // An undo goes back to before this drop, unless nothing was held or the item has returned.

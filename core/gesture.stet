@@ -181,10 +181,14 @@ pub spec fn Gesture.is_push_timed_from(self, before: Gesture) -> Bool {
 // The pointer only sets off by going more than half the edge width from the grab, and that's for
 // good.
 pub spec fn Gesture.only_sets_off_far_away(self, before: Gesture, edge_width: Int) -> Bool {
-  (x, y) = (@trail.point.x - @grabbed_at.x, @trail.point.y - @grabbed_at.y)
-  is_far = 4 * (x * x + y * y) > edge_width * edge_width
+  is_far = @is_far_from_grab(@trail.point, edge_width)
   @grabbed_at == before.grabbed_at
     and (@has_set_off == before.has_set_off or (@has_set_off and is_far))
+}
+
+pub spec fn Gesture.is_far_from_grab(self, point: Point, edge_width: Int) -> Bool {
+  (x, y) = (point.x - @grabbed_at.x, point.y - @grabbed_at.y)
+  4 * (x * x + y * y) > edge_width * edge_width
 }
 
 // It has taken in an event's point and time.

@@ -114,6 +114,15 @@ pub fn next_point(edit rng: Rng, from: Point, layout: Layout, timing: Timing) ->
   }
 }
 
+// A point that's no more than half the edge width away.
+pub fn trembled(edit rng: Rng, from: Point, layout: Layout) -> Point {
+  reach = layout.edge_width / 2
+  loop {
+    (x, y) = (rng.between(-reach, reach), rng.between(-reach, reach))
+    if 4 * (x * x + y * y) <= layout.edge_width.pow(2) { return Point(from.x + x, from.y + y) }
+  }
+}
+
 // The time until the next event. Some of these just reach a delay or the 100 ms over which speed is
 // measured, and some just miss it. A few events are simultaneous, or out of order.
 pub fn next_delay(edit rng: Rng, timing: Timing) -> Duration {

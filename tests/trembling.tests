@@ -1,7 +1,10 @@
 // A drag does nothing until the pointer has been more than half the edge width from the grab.
-import springboard { Board, Point }
+import random
+import springboard { Board, Point, Tile }
 import ../core/notation { arranged, on_page }
+import ./chance { any_layout, any_request, any_timing, crowded, next_delay, to_grab, trembled }
 import ./launcher { grabbed, has_gap_at, launcher }
+import ./random_changes { check_change, screen_of }
 
 // The pointer hasn't moved, and c has slid under it.
 fn over_a_neighbor() -> Board {
@@ -70,4 +73,49 @@ test "a tremor neither closes nor reorders an open folder" {
   expect board.drop(Point(to, 200), 100ms)?.outcome == :returned
   expect board.arrangement == arranged("a b c d e f Work:x+y")
   expect board.scene().open_folder?.name == "Work"
+}
+
+test "letting go after any tremor is like a cancel, whatever has changed" (seed: u32) {
+  var rng = random.new(seed)
+  layout = any_layout(edit rng)
+  timing = any_timing(edit rng)
+  var board = Board(layout, crowded(edit rng, layout), timing), start = Point(0, 0), now = 0s
+  for _ in 0..100 {
+    if not board.is_dragging() {
+      _ = board.show_page(rng.below(4))
+      _ = board.open_folder(on_page(board.page(), rng.below(6)).slot)
+      start = to_grab(edit rng, board.scene(), layout)
+      if not board.grab(start, now) { continue }
+    }
+
+    now += next_delay(edit rng, timing)
+    board.move_to(trembled(edit rng, start, layout), now)
+    check_like_a_cancel(
+      board,
+      trembled(edit rng, start, layout),
+      now + next_delay(edit rng, timing),
+    )
+    if rng.chance(0.3) {
+      _ = check_change(edit board, any_request(edit rng, board.arrangement, board.scene()))
+    }
+
+    if rng.chance(0.1) { board.cancel() }
+  }
+}
+
+fn check_like_a_cancel(board: Board, point: Point, time: Duration) {
+  var dropped = copy board, canceled = copy board
+  canceled.cancel()
+  expect dropped.drop(point, time)?.outcome == :returned
+  expect screen_of(dropped) == screen_of(canceled) and dropped.can_undo() == canceled.can_undo()
+
+  // Meanwhile, all but the held item is drawn as it is at rest.
+  held = board.scene().held?.item
+  expect board.scene().folder_preview is none
+  expect all_tiles(board) == all_tiles(canceled).filter(tile => tile.item != held)
+}
+
+fn all_tiles(board: Board) -> List<Tile> {
+  scene = board.scene()
+  scene.tiles + scene.dock + (scene.open_folder?.tiles else [])
 }
