@@ -20,6 +20,7 @@ A *change* is an add, a remove or a rename.
 15. An undo works just when asking says that it would, and one that doesn't work alters nothing.
 16. Movement only pushes an item that I could group with once its center is between me and the gap.
 17. Naming the folder that my drop made never alters whether I can undo, or what an undo leaves.
+18. If my finger never goes beyond a tremor from the grab, letting go leaves just what canceling would have.
 
 ## Other rules
 - The dock has a fixed place and size, and stays on screen as pages turn. Icons go into it and out of it.
@@ -30,7 +31,8 @@ A *change* is an add, a remove or a rename.
 - A fast move passes one slot: the one that it's in, if it's off that slot's center and heading away, or else the one that it just left. That slot is pushed if it's in the gap's row and rule 16 allows, even when the pointer has left it for another row of the same page or dock.
 - Rule 16 covers every item that a push would shift, including the folder that my icon came from. If one of them hasn't been passed, none moves, even if the slot that I left offers no folder.
 - When a move sends the gap back to where the item came from, the gap's row for that move is the one that it went back to.
-- The wait to push an icon starts again while the pointer is still creeping toward its center.
+- A tremor is still over a slot and still counts toward speed, so the first move beyond it can pass that slot.
+ while the pointer is still creeping toward its center.
 - A folder preview stays until the pointer leaves that center, however fast it moves inside it.
 - A new folder has an empty name. A dropped icon goes last in its folder.
 - Folders may sit in the dock, but not in each other.
@@ -58,7 +60,7 @@ A *change* is an add, a remove or a rename.
 - A held folder takes the change too. If it dissolves, I hold its last icon. If all that I hold is removed, the drag ends as with a cancel.
 - A gap where the item came from moves with that place. Any other keeps its slot, or follows the last item if there are now too few. It goes back to where the item came from if its page is removed, its folder dissolves or its dock is now full. A dock always has room for the gap of its own item.
 - If what I hold, or what's drawn in the slot under my pointer, differs in any way, any preview goes, and the waits for a folder and a push start again at the drag's latest time. A gap differs from an empty slot. The wait for a page turn goes on.
-- After a change the pointer is over whatever is now under it, even if it hasn't moved since the grab, or a folder was covering that.
+- After a change the pointer is over whatever is now under it, even if it hasn't moved since the grab, or a folder was covering that. Nothing comes of this until it goes beyond a tremor.
 - The new page that I've turned to stays showing, even just after an empty page, and a default add or a spill can fill it. An add that names a slot on it is refused. If every page is emptied, the one that's showing is the one that remains.
 - If a change removes the page that's showing while I'm at an edge, a drop there lands as it does after a turn.
 

@@ -55,7 +55,11 @@ pub type Drag {
     (old @gesture).may_push_by(@gesture.now) or @has_kept_its_row(old @preview.gap)
   }
 
-  // The page only turns once the pointer has set off.
+  // The gap only moves, and the page only turns, once the pointer has set off.
+  claim @gesture.has_set_off or @preview.gap == @preview.origin
+  claim if @gesture.is_far_from_grab(@gesture.trail.point, @layout.edge_width) {
+    @gesture.has_set_off
+  }
   claim every method {
     @gesture.only_sets_off_far_away(old @gesture, @layout.edge_width)
   }
@@ -252,8 +256,10 @@ pub fn Drag.move_to(edit self, point: Point, time: Duration) {
   @wait_until(time)
   if point == @gesture.trail.point { return }
 
-  if @view.open_folder is not none and @layout.folder.index_at(point) is some(index) {
-    // The folder hides the slots and edges behind it.
+  // An open folder hides the slots and edges behind it.
+  if @view.open_folder is not none and @gesture.is_tremor(point, @layout) {
+    _ = @gesture.move_to(point, :outside, @layout)
+  } else if @view.open_folder is not none and @layout.folder.index_at(point) is some(index) {
     _ = @gesture.move_to(point, :outside, @layout)
     @preview.move_gap_in_folder(index)
   } else {
@@ -276,6 +282,7 @@ fn Drag.move_over_page(edit self, point: Point) {
   zone = zone_at(@layout, point, @view.page)
   if zone != @gesture.zone { @has_turned = false }
   passed = @gesture.move_to(point, zone, @layout)
+  if not @gesture.has_set_off { return }
   area: Area? = match zone {
     :center(slot) | :rim(slot) => slot.area
     :edge(_) => :page(@view.page)
@@ -292,6 +299,7 @@ fn Drag.move_over_page(edit self, point: Point) {
 // A movement only pushes along the gap's row. Taking the gap to another row would shift all that
 // lies between, and that may be what the pointer is aiming for.
 fn Drag.make_way(edit self, slot: Slot) {
+  require @gesture.has_set_off
   claim @preview.gap == old @preview.gap
     or (@preview.has_gap_in(slot.area) and is_level(@layout, @preview.gap.slot, old @preview.gap))
 
@@ -407,6 +415,7 @@ fn Drag.settle(edit self) -> Outcome {
       and (result is :made_folder) == (target is :icon(_))
   }
 
+  if not @gesture.has_set_off { return :returned }
   if @offer() is some(offer) {
     prove if @is_in_step() {
       @gesture.zone is :center(slot)

@@ -19,7 +19,7 @@ pub data Timing {
 pub type Gesture {
   pub readonly timing: Timing,
   pub readonly grabbed_at: Point,
-  // Whether the pointer has ever been far enough from there to turn a page.
+  // Whether the pointer has ever been more than a tremor from there. No wait counts until it has.
   pub readonly has_set_off: Bool = false,
   pub readonly trail: Trail,
   pub readonly zone: Zone = :outside,
@@ -74,9 +74,9 @@ pub fn Gesture.move_to(edit self, point: Point, zone: Zone, layout: Layout) -> S
     @closest = none
   }
 
-  if not @has_set_off and is_past_a_tremor(point, @grabbed_at, layout) {
+  if not @has_set_off and not @is_tremor(point, layout) {
     @has_set_off = true
-    if zone is :edge(_) { @since = @now }
+    @restart_waits()
   }
 
   if is_fast { @push_since = @now }
@@ -120,18 +120,22 @@ pub fn Gesture.restart_waits(edit self) {
   @push_since = @now
 }
 
-// A finger may tremble by up to half the edge width. Both sides are squared, so nothing is rounded.
-fn is_past_a_tremor(point: Point, grabbed_at: Point, layout: Layout) -> Bool {
-  i128(squared_distance(point, grabbed_at)) * 4 > i128(layout.edge_width) * layout.edge_width
+// Until it sets off, a finger may tremble by up to half the edge width. Both sides are squared, so
+// nothing is rounded.
+pub fn Gesture.is_tremor(self, point: Point, layout: Layout) -> Bool {
+  if @has_set_off { return false }
+  i128(squared_distance(point, @grabbed_at)) * 4 <= i128(layout.edge_width) * layout.edge_width
 }
 
 // The slot over whose center the pointer has paused for long enough to make a folder.
 pub fn Gesture.paused_center(self) -> Slot? {
+  if not @has_set_off { return none }
   if @zone is :center(slot) and @now - @since >= @timing.group_delay { slot } else { none }
 }
 
 // The slot over which the pointer has paused for long enough to push its item.
 pub fn Gesture.paused_slot(self) -> Slot? {
+  if not @has_set_off { return none }
   if @now - @push_since >= @timing.push_delay { @zone.slot() } else { none }
 }
 
@@ -149,29 +153,33 @@ pub fn Gesture.take_turns(edit self) -> Int {
 
 // Whether the pointer has waited out a delay in a center, if it stays there until the given time.
 pub spec fn Gesture.has_paused_by(self, time: Duration, delay: Duration) -> Bool {
-  @zone is :center(_) and max(@now, time) - @since >= delay
+  @has_set_off and @zone is :center(_) and max(@now, time) - @since >= delay
 }
 
-// In a center, the wait starts when the pointer enters, and again at each fast move before it has
-// run out. Nothing else changes it.
+spec fn Gesture.has_entered_or_set_off(self, before: Gesture) -> Bool {
+  @zone != before.zone or @has_set_off != before.has_set_off
+}
+
+// In a center, the wait starts when the pointer enters or sets off, and again at each fast move
+// before it has run out. Nothing else changes it.
 pub spec fn Gesture.is_timed_from(self, before: Gesture) -> Bool {
   if @zone is not :center(_) { return true }
   is_interrupted = @trail.point != before.trail.point
     and @trail.is_faster_than(@timing.pause_speed)
     and not before.has_paused_by(@now, @timing.group_delay)
-  @since == if @zone != before.zone or is_interrupted { @now } else { before.since }
+  @since == if @has_entered_or_set_off(before) or is_interrupted { @now } else { before.since }
 }
 
 // Whether the pointer has waited out the push delay over a slot, if it stays until the given time.
 pub spec fn Gesture.may_push_by(self, time: Duration) -> Bool {
-  @zone is :center(_) | :rim(_) and time - @push_since >= @timing.push_delay
+  @has_set_off and @zone is :center(_) | :rim(_) and time - @push_since >= @timing.push_delay
 }
 
-// The wait for a push starts when the pointer enters a zone, and again at each fast move. A slow
-// move can only restart it on a rim.
+// The wait for a push starts when the pointer enters a zone or sets off, and again at each fast
+// move. A slow move can only restart it on a rim.
 pub spec fn Gesture.is_push_timed_from(self, before: Gesture) -> Bool {
   has_moved = @trail.point != before.trail.point
-  if @zone != before.zone or (has_moved and @trail.is_faster_than(@timing.pause_speed)) {
+  if @has_entered_or_set_off(before) or (has_moved and @trail.is_faster_than(@timing.pause_speed)) {
     return @push_since == @now
   }
 

@@ -31,7 +31,8 @@ pub data Layout {
   dock: Grid? = none,
   // Where an open folder shows its icons, in front of the page.
   folder: Grid,
-  // The edges that turn pages are all that's left or right of the page, and this much of it.
+  // The edges that turn pages are all that's left or right of the page, and this much of it. A drag
+  // does nothing until the pointer has been more than half of this from the grab.
   edge_width: Size = 16,
   // How much of a slot's width and height counts as its center.
   center_percent: Percent = 60,

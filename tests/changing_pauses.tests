@@ -95,12 +95,15 @@ test "the wait for a page turn goes on" {
   expect board.page() == 1
 }
 
-test "a pointer that hasn't moved since the grab is over what slides under it" {
+test "a pointer only acts on what slides under it once it sets off" {
   (time, after) = each((799ms, "p a b d | c e"), (800ms, "p a b c+d | e"))
   var board = grabbed("a b c d | e", Point(315, 50), strip)
   board.tick(300ms)
   board.add(["p"], :slot(on_page(0, 0).slot))
-  expect board.drop(Point(315, 50), time)?.arrangement == arranged(after)
+  var still = copy board
+  expect still.drop(Point(315, 50), time)?.arrangement == arranged("p a b c | d e")
+  board.move_to(Point(324, 50), 300ms)
+  expect board.drop(Point(324, 50), time)?.arrangement == arranged(after)
 }
 
 test "the pause over an icon that was behind a folder starts when the folder closes" {

@@ -49,12 +49,15 @@ test "any drop at an edge that hasn't changed the page takes the nearest slot" (
   var point = to_grab(edit rng, board.scene(), layout), now = 0s
   if not board.grab(point, now) { return }
   others = without(board.arrangement, board.scene().held?.item else panic("nothing is held"))
-  var spot = Spot.nothing, page_on_arrival: Size = 0
+  (start, origin) = (point, board.place_at(point))
+  var spot = Spot.nothing, page_on_arrival: Size = 0, has_set_off = false
   for _ in 0..40 {
     from = point
     now += next_delay(edit rng, timing)
     point = next_point(edit rng, from, layout, timing)
     board.move_to(point, now)
+    (x, y) = (point.x - start.x, point.y - start.y)
+    if 4 * (x * x + y * y) > layout.edge_width.pow(2) { has_set_off = true }
     reached = spot_at(layout, board.page(), false, point)
     if point != from and reached != spot {
       spot = reached
@@ -65,8 +68,8 @@ test "any drop at an edge that hasn't changed the page takes the nearest slot" (
     nearest = nearest_slot(layout, board.page(), point)
     var twin = copy board
     dropped = twin.drop(point, now)
-    expect dropped?.place
-      == on_page(twin.page(), min(nearest.index, items_in(others, nearest.area).size))
+    place = on_page(twin.page(), min(nearest.index, items_in(others, nearest.area).size))
+    expect dropped?.place == if has_set_off { some(place) } else { origin }
   }
 }
 

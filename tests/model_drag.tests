@@ -105,15 +105,24 @@ pub fn Screen.grab(self, timing: Timing, point: Point, time: Duration) -> ModelD
 
 fn ModelDrag.spot(self) -> Spot { @path[@path.size - 1].spot }
 
+fn ModelDrag.has_departed(self) -> Bool { departure(@path, @layout) is not none }
+
+// What the pointer would be over at a point. A tremor doesn't reach behind an open folder.
+fn ModelDrag.spot_for(self, point: Point) -> Spot {
+  path = @path + [Sample { point, time: @now, spot: :nothing }]
+  if @open_folder is not none and departure(path, @layout) is none { return :nothing }
+  spot_at(@layout, @page, @open_folder is not none, point)
+}
+
 pub fn ModelDrag.tick(edit self, time: Duration) {
   @now = max(@now, time)
+  departed = departure(@path, @layout) else return
   if paused_on_rim(@path, @now, @timing, @layout) is some(slot) { @push(slot) }
   if rested_in_center(@path, @now, @timing) is some(slot) and @folder_at(slot) is none {
     @push(slot)
   }
 
   :edge(direction) = @spot() else return
-  departed = departure(@path, @layout) else return
   began = @path[max(arrival(@path), departed)].time
   spare_pages = if @start.pages[@start.pages.size - 1].is_empty() { 0 } else { 1 }
   while began + @timing.turn_delay * (@turns + 1) <= @now {
@@ -128,13 +137,14 @@ pub fn ModelDrag.tick(edit self, time: Duration) {
 pub fn ModelDrag.move_to(edit self, point: Point, time: Duration) {
   @tick(time)
   if point == @path[@path.size - 1].point { return }
-  spot = spot_at(@layout, @page, @open_folder is not none, point)
+  spot = @spot_for(point)
   if spot != @spot() {
     @turns = 0
     @page_on_arrival = @page
   }
 
-  @path.push(Sample { point, time: @now, spot })
+  @path.push(Sample { point, time: @now, spot, is_restart: not @has_departed() })
+  if not @has_departed() { return }
   if spot is :in_folder(index) {
     @gap.in_folder = min(index, icons_in(@home()).size - 1)
     return
@@ -172,7 +182,7 @@ pub fn ModelDrag.carry_on(edit self, request: Request) -> Bool {
 
   // The pointer's whole stay is now over the page that's showing.
   point = @path[@path.size - 1].point
-  spot = spot_at(@layout, page, @open_folder is not none, point)
+  spot = @spot_for(point)
   if slot_of(before.spot()) is not none {
     for edit sample in @path {
       if slot_of(sample.spot) is not none {
@@ -268,6 +278,7 @@ fn ModelDrag.folder_at(self, slot: Slot) -> Folder? {
 }
 
 fn ModelDrag.folder_preview(self) -> FolderPreview? {
+  if not @has_departed() { return none }
   slot = try paused_over(@path, @now, @timing)
   FolderPreview { folder: try @folder_at(slot), rect: rect_at(@layout, Place { slot }) }
 }
@@ -298,6 +309,7 @@ pub fn ModelDrag.drop(edit self, point: Point, time: Duration) -> (Drop, Screen)
 }
 
 fn ModelDrag.land(edit self) -> (Outcome, Arrangement) {
+  if not @has_departed() { return (:returned, @start) }
   if paused_over(@path, @now, @timing) is some(slot)
       and @shown_at(slot) is some(target)
       and @folder_at(slot) is some(folder) {

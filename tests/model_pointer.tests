@@ -9,7 +9,7 @@ pub fn slot_of(spot: Spot) -> Slot? {
   if spot is :center(slot) | :rim(slot) { slot } else { none }
 }
 
-// A change that starts the waits again adds a sample at the same point.
+// The waits start again at the departure, and at a sample that a change adds at the same point.
 pub data Sample { point: Point, time: Duration, spot: Spot, is_restart: Bool = false }
 
 pub fn rects(grid: Grid) -> List<Rect> {
