@@ -3,8 +3,8 @@ import ./arrangement { Area, Arrangement, Icon, Item, Place, Slot }
 import ./changes { Change }
 import ./gesture { Gesture, Timing }
 import ./layout {
-  Coordinate, Layout, Point, Rect, is_in_center, is_level, is_past_center, nearest_index, rect_of,
-  share_a_row, slot_at, zone_at,
+  Coordinate, Layout, Point, Rect, has_center_toward, is_in_center, is_level, is_past_center,
+  nearest_index, rect_of, share_a_row, slot_at, zone_at,
 }
 import ./moves { can_group, is_grouping, is_inside }
 import ./order { keeps_the_rest }
@@ -302,6 +302,7 @@ fn Drag.make_way(edit self, slot: Slot) {
   require @gesture.has_set_off
   claim @preview.gap == old @preview.gap
     or (@preview.has_gap_in(slot.area) and is_level(@layout, @preview.gap.slot, old @preview.gap))
+  claim @has_only_pushed_past(old @preview)
 
   if @preview.gap.in_folder is none
       and share_a_row(@layout, slot, @preview.gap.slot)
@@ -519,6 +520,17 @@ pub spec fn Drag.has_kept_its_row(self, gap_before: Place) -> Bool {
   @preview.gap.in_folder is not none
     or is_level(@layout, @preview.gap.slot, gap_before)
     or is_level(@layout, @preview.gap.slot, @preview.origin)
+}
+
+// Each item that offered a folder, and that the gap has crossed, had its center between the pointer
+// and the gap.
+pub spec fn Drag.has_only_pushed_past(self, before: Preview) -> Bool {
+  if @preview.gap == before.gap { return true }
+  (from, to) = (before.gap.slot, @preview.gap.slot)
+  every index in min(from.index, to.index)..=max(from.index, to.index) {
+    before.offer_at(Slot { ..from, index }) is none
+      or has_center_toward(@layout, Slot { ..from, index }, from, @gesture.trail.point)
+  }
 }
 
 // The item that's shown in the slot whose center the pointer is in.

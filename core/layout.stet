@@ -172,6 +172,8 @@ fn is_central(layout: Layout, slot: Slot, point: Point) -> Bool {
 
 // Whether all of a slot's center is between the point and a gap in its row. Height doesn't count.
 pub fn is_past_center(layout: Layout, slot: Slot, gap: Slot, point: Point) -> Bool {
+  claim result == has_center_toward(layout, slot, gap, point)
+
   grid = grid_of(layout, slot.area)
   middle = grid.slot_center(slot.index).x
   reach = grid.slot_width * layout.center_percent / 200
@@ -211,6 +213,17 @@ pub spec fn is_level(layout: Layout, slot: Slot, place: Place) -> Bool {
   place.in_folder is none
     and place.slot.area == slot.area
     and place.slot.index / columns == slot.index / columns
+}
+
+// The point is left or right of the slot's whole center, and the gap is on the other side.
+pub spec fn has_center_toward(layout: Layout, slot: Slot, gap: Slot, point: Point) -> Bool {
+  grid = (if slot.area is :dock { layout.dock } else { some(layout.page) }) else return false
+  (x, _) = grid.offset_in_slot(slot.index, point)
+  if 0 <= x < grid.slot_width and is_in_middle(x, grid.slot_width, layout.center_percent) {
+    return false
+  }
+
+  (x < grid.slot_width / 2) == (slot.index < gap.index)
 }
 
 spec fn is_in_middle(offset: Int, extent: Int, percent: Int) -> Bool {
