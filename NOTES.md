@@ -1,5 +1,8 @@
 # Notes
 
+## Open questions
+- **Should an icon that I've passed come back when I back away?** On a b c, if I take a beyond b's center, b slides into slot 0, as rule 3 asks. If I then go back to the grab and rest, that's a pause over b, and makes a folder.
+
 ## Rules that must always hold
 A *change* is an add, a remove or a rename.
 
