@@ -55,7 +55,7 @@ pub type Drag {
     (old @gesture).may_push_by(@gesture.now) or @has_kept_its_row(old @preview.gap)
   }
 
-  // The gap only moves, and the page only turns, once the pointer has set off.
+  // The gap and the view only change once the pointer has set off, by going far from the grab.
   claim @gesture.has_set_off or @preview.gap == @preview.origin
   claim if @gesture.is_far_from_grab(@gesture.trail.point, @layout.edge_width) {
     @gesture.has_set_off
@@ -64,6 +64,7 @@ pub type Drag {
     @gesture.only_sets_off_far_away(old @gesture, @layout.edge_width)
   }
   claim every method except [finish] { @gesture.has_set_off or @view.page == old @view.page }
+  claim every pub method except [finish] { @gesture.has_set_off or @view == old @view }
 
   // Only the drop can put the icon into a folder.
   claim every method except [finish, settle] {
@@ -254,6 +255,7 @@ pub fn Drag.move_to(edit self, point: Point, time: Duration) {
 
   // The pointer was at its last point until now.
   @wait_until(time)
+  prove if (old self).is_in_step() { @is_in_step() and @holds_still_since(old self) }
   if point == @gesture.trail.point { return }
 
   // An open folder hides the slots and edges behind it.
@@ -372,6 +374,10 @@ pub fn Drag.finish(edit self) -> Drop {
       and (old self).centered_item() is some(target)
       and can_group(@preview.held, target, @preview.capacity) {
     result.outcome is :made_folder | :joined_folder
+  }
+
+  claim if not @gesture.has_set_off and old @view.page < @preview.start.pages.size {
+    result.outcome is :returned and @view == old @view
   }
 
   claim @gesture == old @gesture
