@@ -161,3 +161,13 @@ test "undoing a later drop keeps a name that was given during its drag" {
   expect board.drop(Point(135, 50), 2s)?.arrangement == arranged("c Play:b+a")
   expect board.undo() and board.arrangement == arranged("Play:b+a c")
 }
+
+test "naming the new folder leaves its drop undoable, though that drop renumbered its page" {
+  var board = grabbed("a | b c", Point(45, 50))
+  board.move_to(Point(355, 50), 100ms)
+  board.tick(700ms)
+  board.move_to(Point(135, 50), 800ms)
+  expect board.drop(Point(135, 50), 1300ms)?.arrangement == arranged("b c+a")
+  board.rename(on_page(0, 1).slot, "Play")
+  expect board.undo() and board.arrangement == arranged("a | b c") and board.page() == 0
+}
