@@ -519,7 +519,7 @@ pub fn Board.scene(self) -> Scene {
   claim never panics
 
   match @drag {
-    some(drag) => scenes.during(drag, @layout)
+    some(drag) => scenes.during(drag)
     none => scenes.at_rest(@arrangement, @view, @layout)
   }
 }

@@ -1,7 +1,7 @@
 // Adding, removing and renaming in an arrangement. Nothing here knows about drags or the screen.
 import ./arrangement {
   Area, Arrangement, Capacity, Folder, Icon, Item, Place, Slot, copies_in, copies_on_pages,
-  items_fit, pages_fit,
+  pages_fit,
 }
 import ./moves { items_to_edit }
 

@@ -3,7 +3,7 @@ import ./arrangement {
   Area, Arrangement, Capacity, Icon, Item, Place, Slot, as_folder, copies_in, copies_on_pages,
   filed_on_pages, pages_fit,
 }
-import ./order { keeps_the_rest, rest_in, rest_of, rest_on_pages }
+import ./order { keeps_the_rest, rest_of, rest_on_pages }
 
 // Returns the arrangement in which the item at `from` has moved to `to`, or none if there's no such
 // item or it can't go there. `to` is where it ends up, once the hole that it left has closed.

@@ -3,7 +3,7 @@
 // Each look is one move away from the saved arrangement, and is never made from the look before it.
 // That's why spilled icons come back when the gap moves on.
 import ./arrangement { Area, Arrangement, Capacity, Folder, Item, Place, Slot, as_folder }
-import ./moves { can_group, closed_up, is_inside, moved }
+import ./moves { can_group, moved }
 import ./order { Remnant, keeps_the_rest, rest_of }
 
 pub type Preview {

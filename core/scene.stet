@@ -29,18 +29,18 @@ pub fn at_rest(arrangement: Arrangement, view: View, layout: Layout) -> Scene {
   backdrop(arrangement, view, layout, none)
 }
 
-pub fn during(drag: Drag, layout: Layout) -> Scene {
+pub fn during(drag: Drag) -> Scene {
   gap = drag.preview.gap
   held = Held {
     item: drag.preview.held,
     rect: drag.held_rect(),
-    gap: if is_on_screen(gap, drag.view) { rect_of(layout, gap) } else { none },
+    gap: if is_on_screen(gap, drag.view) { rect_of(drag.layout, gap) } else { none },
   }
 
   Scene {
-    ..backdrop(drag.preview.shown, drag.view, layout, gap),
+    ..backdrop(drag.preview.shown, drag.view, drag.layout, gap),
     held,
-    folder_preview: folder_preview(drag, layout),
+    folder_preview: folder_preview(drag),
   }
 }
 
@@ -94,9 +94,9 @@ fn open_folder(shown: Arrangement, slot: Slot, layout: Layout, gap: Place?) -> O
   OpenFolder { slot, name: folder.name, tiles: found }
 }
 
-fn folder_preview(drag: Drag, layout: Layout) -> FolderPreview? {
+fn folder_preview(drag: Drag) -> FolderPreview? {
   slot = try drag.gesture.paused_center()
-  FolderPreview { folder: (try drag.offer()).folder, rect: rect_of(layout, Place { slot }) }
+  FolderPreview { folder: (try drag.offer()).folder, rect: rect_of(drag.layout, Place { slot }) }
 }
 
 fn is_on_screen(place: Place, view: View) -> Bool {

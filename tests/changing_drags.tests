@@ -1,6 +1,6 @@
 // What a change in the middle of a drag does to the held item, the gap and the page.
 import springboard { Board, Point, Rect }
-import ../core/notation { arranged, in_dock, listed, on_page }
+import ../core/notation { arranged, listed, on_page }
 import ./finger { drawn }
 import ./launcher { grabbed, strip }
 

@@ -1,6 +1,6 @@
 import springboard { Arrangement, Board, Drop, Outcome, Point, Timing }
 import ../core/notation { arranged, in_dock, on_page, phone }
-import ./finger { Finger, center, dock_center, holding, nowhere, rim }
+import ./finger { center, dock_center, holding, nowhere, rim }
 
 test "a pause over a center makes a folder, and anything shorter inserts" {
   (pause, expected) = each(
