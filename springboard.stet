@@ -93,7 +93,7 @@ pub type Board {
 
   // The item that was picked up is the one that's held, until it's let go or a change moves it.
   claim every method except [drop, cancel, add, remove] {
-    if old @drag is some(before) { @drag?.preview.origin == before.preview.origin }
+    if old @drag is some(before) { @drag?.draft.origin == before.draft.origin }
   }
 
   // While the pointer stays in a center, an item that offers a folder doesn't move, and only a fast
@@ -110,7 +110,7 @@ pub type Board {
         and @drag is some(drag)
         and drag.gesture.zone == before.gesture.zone
         and before.centered_item() is some(target)
-        and before.preview.held is :icon(_)
+        and before.draft.held is :icon(_)
         and target.icons().size < @layout.capacity().folder {
       drag.centered_item() == target
     }
@@ -119,7 +119,7 @@ pub type Board {
   // Only a pause takes the gap to a new row.
   claim every method except [add, remove, rename] {
     if old @drag is some(before) and @drag is some(drag) {
-      (before.gesture.may_push_by(drag.gesture.now) or drag.has_kept_its_row(before.preview.gap))
+      (before.gesture.may_push_by(drag.gesture.now) or drag.has_kept_its_row(before.draft.gap))
         and drag.gesture.is_push_timed_from(before.gesture)
     }
   }
@@ -128,11 +128,11 @@ pub type Board {
   claim every method except [drop, cancel, move_to, tick] {
     if old @drag is some(before) {
       if @drag is some(drag) {
-        changes.is_what_became_of(drag.preview.held, before.preview.held)
+        changes.is_what_became_of(drag.draft.held, before.draft.held)
           and drag.held_rect() == before.held_rect()
       } else {
         every icon: Icon {
-          before.preview.held.copies(icon) == 0 or @arrangement.copies(icon) == 0
+          before.draft.held.copies(icon) == 0 or @arrangement.copies(icon) == 0
         }
       }
     }
@@ -146,9 +146,7 @@ pub type Board {
   // Until the pointer has been more than half the edge width from the grab, no page turns, nothing
   // is pushed, and no folder is offered, reordered or closed.
   claim if @drag is some(drag) and not drag.gesture.has_set_off {
-    drag.view.page == @view.page
-      and drag.preview.gap == drag.preview.origin
-      and drag.offer() is none
+    drag.view.page == @view.page and drag.draft.gap == drag.draft.origin and drag.offer() is none
   }
 
   claim every method except [add, remove, rename] {
@@ -181,9 +179,9 @@ pub type Board {
 
   claim @view.is_of(@arrangement)
   claim if @drag is some(drag) {
-    drag.preview.start == @arrangement
-      and drag.preview.capacity == @layout.capacity()
-      and not drag.preview.is_grouping()
+    drag.draft.start == @arrangement
+      and drag.draft.capacity == @layout.capacity()
+      and not drag.draft.is_grouping()
       and drag.is_in_step()
   }
 
@@ -261,7 +259,7 @@ pub fn Board.close_folder(edit self) -> Bool {
 pub fn Board.grab(edit self, point: Point, time: Duration) -> Bool {
   claim never panics
   claim result == (not (old self).is_dragging() and (old self).place_at(point) is not none)
-  claim if result { @drag?.preview.origin == (old self).place_at(point) }
+  claim if result { @drag?.draft.origin == (old self).place_at(point) }
   claim if result {
     @drag?.gesture.zone is some(:outside) and @drag?.gesture.now == time
   }
@@ -304,13 +302,13 @@ pub fn Board.drop(edit self, point: Point, time: Duration) -> Drop? {
 
   // The held item is at the drop's place, and every other icon keeps its order and its folder.
   claim if old @drag is some(before) and result is some(dropped) {
-    @arrangement.item_at(dropped.place) == before.preview.held
-      and keeps_the_rest(@arrangement, old @arrangement, before.preview.held)
+    @arrangement.item_at(dropped.place) == before.draft.held
+      and keeps_the_rest(@arrangement, old @arrangement, before.draft.held)
   }
 
   // An item that has returned is where it was picked up, and nothing has changed.
   claim if old @drag is some(before) and result is some(dropped) and dropped.outcome is :returned {
-    dropped.place == before.preview.origin and @arrangement == old @arrangement
+    dropped.place == before.draft.origin and @arrangement == old @arrangement
   }
 
   // If the pointer never went beyond a tremor, the item returns, and the same page and folder show.
@@ -345,9 +343,9 @@ pub fn Board.drop(edit self, point: Point, time: Duration) -> Drop? {
         and before.gesture.zone is :center(slot)
         and layouts.is_in_center(@layout, slot, point)
         and before.centered_item() is some(target)
-        and dropped.has_grouped(target, before.preview.held)
+        and dropped.has_grouped(target, before.draft.held)
     } else {
-      not is_grouping(before.preview.origin, dropped.place)
+      not is_grouping(before.draft.origin, dropped.place)
     }
   }
 
@@ -355,9 +353,9 @@ pub fn Board.drop(edit self, point: Point, time: Duration) -> Drop? {
   claim if old @drag is some(before)
       and before.gesture.has_paused_by(time, @timing.group_delay)
       and point == before.gesture.trail.point
-      and before.preview.origin.in_folder is none
+      and before.draft.origin.in_folder is none
       and before.centered_item() is some(target)
-      and before.preview.held is :icon(_)
+      and before.draft.held is :icon(_)
       and target.icons().size < @layout.capacity().folder {
     result?.outcome is some(:made_folder | :joined_folder)
   }
@@ -371,7 +369,7 @@ pub fn Board.drop(edit self, point: Point, time: Duration) -> Drop? {
   // What was paused over is still there, unless it offered no folder.
   prove if old @drag is some(before) and drag.gesture.paused_center() is some(slot) {
     drag.centered_item() == before.centered_item()
-      or (before.preview.offer_at(slot) is none and drag.centered_item() is none)
+      or (before.draft.offer_at(slot) is none and drag.centered_item() is none)
   }
 
   dropped = drag.finish()
@@ -530,8 +528,7 @@ pub fn Board.page_tiles(self, page: Size) -> List<Tile> {
   claim never panics
 
   match @drag {
-    some(drag) =>
-      scenes.tiles(drag.preview.shown, :page(page), drag.view, @layout, drag.preview.gap)
+    some(drag) => scenes.tiles(drag.draft.shown, :page(page), drag.view, @layout, drag.draft.gap)
     none => scenes.tiles(@arrangement, :page(page), @view, @layout, none)
   }
 }

@@ -1,4 +1,4 @@
-// One drag, from the grab to the drop. It applies what the gesture means to the preview.
+// One drag, from the grab to the drop. It applies what the gesture means to the draft.
 import ./arrangement { Area, Arrangement, Icon, Item, Place, Slot }
 import ./changes { Change }
 import ./gesture { Gesture, Timing }
@@ -8,7 +8,7 @@ import ./layout {
 }
 import ./moves { can_group, is_grouping, is_inside }
 import ./order { keeps_the_rest }
-import ./preview { Offer, Preview, lift }
+import ./draft { Offer, Draft, lift }
 
 // The part of an arrangement that's on the screen.
 pub data View { page: Size = 0, open_folder: Slot? = none }
@@ -17,31 +17,31 @@ pub type Drag {
   pub readonly layout: Layout,
   pub readonly view: View,
   pub readonly gesture: Gesture,
-  pub readonly preview: Preview,
+  pub readonly draft: Draft,
   // Where the item was drawn when it was picked up. A change may since have moved its origin.
   grabbed_rect: Rect,
   // Whether the page that's showing has changed since the pointer entered the edge that it's at.
   has_turned: Bool = false,
 }
   claim every method {
-    @preview.start == old @preview.start and @preview.capacity == old @preview.capacity
+    @draft.start == old @draft.start and @draft.capacity == old @draft.capacity
   }
 
   claim every method {
-    @preview.origin == old @preview.origin and @preview.held == old @preview.held
+    @draft.origin == old @draft.origin and @draft.held == old @draft.held
   }
 
   claim every method {
     @layout == old @layout and @gesture.timing == old @gesture.timing
   }
 
-  claim @preview.capacity == @layout.capacity()
+  claim @draft.capacity == @layout.capacity()
   claim Coordinate.of(@grabbed_rect.left) is not none
     and Coordinate.of(@grabbed_rect.top) is not none
 
   // A folder is only open while the held icon is one of its own.
   claim if @view.open_folder is some(slot) {
-    @preview.origin.slot == slot and @preview.origin.in_folder is not none
+    @draft.origin.slot == slot and @draft.origin.in_folder is not none
   }
 
   // The private methods each do part of an event, so these only hold once it's over.
@@ -52,11 +52,11 @@ pub type Drag {
   claim every pub method { @gesture.is_timed_from(old @gesture) }
   claim every pub method { @gesture.is_push_timed_from(old @gesture) }
   claim every pub method except [finish] {
-    (old @gesture).may_push_by(@gesture.now) or @has_kept_its_row(old @preview.gap)
+    (old @gesture).may_push_by(@gesture.now) or @has_kept_its_row(old @draft.gap)
   }
 
   // The gap and the view only change once the pointer has set off, by going far from the grab.
-  claim @gesture.has_set_off or @preview.gap == @preview.origin
+  claim @gesture.has_set_off or @draft.gap == @draft.origin
   claim if @gesture.is_far_from_grab(@gesture.trail.point, @layout.edge_width) {
     @gesture.has_set_off
   }
@@ -68,7 +68,7 @@ pub type Drag {
 
   // Only the drop can put the icon into a folder.
   claim every method except [finish, settle] {
-    if @preview.is_grouping() { (old @preview).is_grouping() }
+    if @draft.is_grouping() { (old @draft).is_grouping() }
   }
 
 // An item has `returned` if it's back where it was picked up.
@@ -110,9 +110,9 @@ pub fn begin(
   time: Duration,
 ) -> Drag? {
   origin = try place_at(arrangement, view, layout, point)
-  preview = try lift(arrangement, origin, layout.capacity())
+  draft = try lift(arrangement, origin, layout.capacity())
   gesture = Gesture(point, time, timing)
-  Drag { layout, view, gesture, preview, grabbed_rect: rect_of(layout, origin) }
+  Drag { layout, view, gesture, draft, grabbed_rect: rect_of(layout, origin) }
 }
 
 // The same drag on a changed arrangement, or none if all that was held has been removed.
@@ -120,9 +120,9 @@ pub fn carried_on(before: Drag, change: Change) -> Drag? {
   require before.view.page <= change.kept_pages.size
   claim if result is some(drag) {
     drag.layout == before.layout
-      and drag.preview.start == change.after
+      and drag.draft.start == change.after
       and drag.view.page == change.page_after(before.view.page)
-      and not drag.preview.is_grouping()
+      and not drag.draft.is_grouping()
   }
 
   claim if result is some(drag) {
@@ -132,11 +132,11 @@ pub fn carried_on(before: Drag, change: Change) -> Drag? {
   }
 
   claim if result is some(drag) {
-    changes.is_what_became_of(drag.preview.held, before.preview.held)
+    changes.is_what_became_of(drag.draft.held, before.draft.held)
       and drag.held_rect() == before.held_rect()
   } else {
     every icon: Icon {
-      before.preview.held.copies(icon) == 0 or change.after.copies(icon) == 0
+      before.draft.held.copies(icon) == 0 or change.after.copies(icon) == 0
     }
   }
 
@@ -146,45 +146,45 @@ pub fn carried_on(before: Drag, change: Change) -> Drag? {
 
   page = change.page_after(before.view.page)
   is_page_gone = change.has_removed(before.view.page)
-  origin = try change.place_after(before.preview.held, before.preview.origin)
+  origin = try change.place_after(before.draft.held, before.draft.origin)
   is_open = before.view.open_folder is not none and origin.in_folder is not none
   view = View { page, open_folder: if is_open { origin.slot } else { none } }
-  var preview = try lift(change.after, origin, before.preview.capacity)
-  restore_gap(edit preview, before.preview, view, is_page_gone)
+  var draft = try lift(change.after, origin, before.draft.capacity)
+  restore_gap(edit draft, before.draft, view, is_page_gone)
   Drag {
     layout: before.layout,
     view,
-    gesture: gesture_after(before, view, preview),
-    preview,
+    gesture: gesture_after(before, view, draft),
+    draft,
     grabbed_rect: before.grabbed_rect,
     has_turned: before.has_turned or (is_page_gone and before.gesture.zone is :edge(_)),
   }
 }
 
 // Away from the origin, a gap is in the open folder, in the dock or on the page that's showing.
-fn restore_gap(edit preview: Preview, before: Preview, view: View, is_page_gone: Bool) {
-  require view.open_folder is none or preview.origin.in_folder is not none
-  claim preview.start == old preview.start and preview.capacity == old preview.capacity
-  claim preview.origin == old preview.origin
-  claim preview.gap == old preview.gap
+fn restore_gap(edit draft: Draft, before: Draft, view: View, is_page_gone: Bool) {
+  require view.open_folder is none or draft.origin.in_folder is not none
+  claim draft.start == old draft.start and draft.capacity == old draft.capacity
+  claim draft.origin == old draft.origin
+  claim draft.gap == old draft.gap
     or (before.gap != before.origin
       and if before.gap.in_folder is none {
-        preview.has_gap_in(before.gap.slot.on_page(view.page).area)
+        draft.has_gap_in(before.gap.slot.on_page(view.page).area)
       } else {
-        view.open_folder is not none and is_inside(preview.gap, preview.origin.slot)
+        view.open_folder is not none and is_inside(draft.gap, draft.origin.slot)
       })
 
   if before.gap == before.origin { return }
   match before.gap.in_folder {
-    some(index) => if view.open_folder is not none { preview.move_gap_in_folder(index) }
+    some(index) => if view.open_folder is not none { draft.move_gap_in_folder(index) }
     none => if before.gap.slot.area is :dock or not is_page_gone {
-      preview.push_aside(before.gap.slot.on_page(view.page))
+      draft.push_aside(before.gap.slot.on_page(view.page))
     }
   }
 }
 
 // A pause only goes on if the same item is held over the same thing.
-fn gesture_after(before: Drag, view: View, preview: Preview) -> Gesture {
+fn gesture_after(before: Drag, view: View, draft: Draft) -> Gesture {
   spec was = before.gesture
 
   claim result.timing == was.timing and result.now == was.now and result.trail == was.trail
@@ -199,15 +199,15 @@ fn gesture_after(before: Drag, view: View, preview: Preview) -> Gesture {
   claim if result.zone is :center(_) and result.since != result.now {
     was.zone is :center(slot)
       and result.since == was.since
-      and preview.held == before.preview.held
-      and preview.rest_at(slot.on_page(view.page)) == before.preview.rest_at(slot)
+      and draft.held == before.draft.held
+      and draft.rest_at(slot.on_page(view.page)) == before.draft.rest_at(slot)
   }
 
   var gesture = copy before.gesture
   gesture.follow_page(view.page)
   if before.gesture.zone.slot() is some(slot) {
-    is_same = preview.held == before.preview.held
-      and preview.seen_at(slot.on_page(view.page)) == before.preview.seen_at(slot)
+    is_same = draft.held == before.draft.held
+      and draft.seen_at(slot.on_page(view.page)) == before.draft.seen_at(slot)
     if not is_same { gesture.restart_waits() }
   } else if gesture.zone is :outside and view.open_folder is none {
     // It may be over a slot, if it hasn't moved since the grab or was over a folder that has
@@ -221,8 +221,8 @@ fn gesture_after(before: Drag, view: View, preview: Preview) -> Gesture {
 pub fn Drag.wait_until(edit self, time: Duration) {
   @gesture.wait_until(time)
   if @gesture.paused_slot() is some(slot)
-      and (@gesture.zone is :rim(_) or @preview.offer_at(slot) is none) {
-    @preview.push_aside(slot)
+      and (@gesture.zone is :rim(_) or @draft.offer_at(slot) is none) {
+    @draft.push_aside(slot)
   }
 
   turns = @gesture.take_turns()
@@ -231,13 +231,13 @@ pub fn Drag.wait_until(edit self, time: Duration) {
     page = (@view.page + turns).clamp(0, max(@last_page(), @view.page))
     if page != @view.page { @has_turned = true }
     @view.page = page
-    @preview.enter(:page(@view.page))
+    @draft.enter(:page(@view.page))
   }
 }
 
 // Pages turn as far as one empty page at the end, so that a drag can start a new one.
 fn Drag.last_page(self) -> Size {
-  pages = @preview.start.pages
+  pages = @draft.start.pages
   if pages.last() is some(last) and last.is_empty() { pages.size - 1 } else { pages.size }
 }
 
@@ -263,7 +263,7 @@ pub fn Drag.move_to(edit self, point: Point, time: Duration) {
     _ = @gesture.move_to(point, :outside, @layout)
   } else if @view.open_folder is not none and @layout.folder.index_at(point) is some(index) {
     _ = @gesture.move_to(point, :outside, @layout)
-    @preview.move_gap_in_folder(index)
+    @draft.move_gap_in_folder(index)
   } else {
     @close_folder()
     @move_over_page(point)
@@ -273,13 +273,13 @@ pub fn Drag.move_to(edit self, point: Point, time: Duration) {
 fn Drag.close_folder(edit self) {
   claim if (old self).is_in_step() { @is_in_step() }
 
-  if @view.open_folder.take() is not none { @preview.move_gap(@preview.origin) }
+  if @view.open_folder.take() is not none { @draft.move_gap(@draft.origin) }
 }
 
 fn Drag.move_over_page(edit self, point: Point) {
   claim if (old @view).open_folder is none and (old self).is_in_step() { @is_in_step() }
   claim if (old self).is_in_step() { @holds_still_since(old self) }
-  claim @has_kept_its_row(old @preview.gap)
+  claim @has_kept_its_row(old @draft.gap)
 
   zone = zone_at(@layout, point, @view.page)
   if zone != @gesture.zone { @has_turned = false }
@@ -291,37 +291,37 @@ fn Drag.move_over_page(edit self, point: Point) {
     :outside => none
   }
 
-  @preview.enter(area)
+  @draft.enter(area)
   if passed is some(slot) and slot.area == area { @make_way(slot) }
 
   // An item only stands its ground if a pause over it could make a folder.
-  if zone.slot() is some(slot) and @preview.offer_at(slot) is none { @make_way(slot) }
+  if zone.slot() is some(slot) and @draft.offer_at(slot) is none { @make_way(slot) }
 }
 
 // A movement only pushes along the gap's row. Taking the gap to another row would shift all that
 // lies between, and that may be what the pointer is aiming for.
 fn Drag.make_way(edit self, slot: Slot) {
   require @gesture.has_set_off
-  claim @preview.gap == old @preview.gap
-    or (@preview.has_gap_in(slot.area) and is_level(@layout, @preview.gap.slot, old @preview.gap))
-  claim @has_only_pushed_past(old @preview)
+  claim @draft.gap == old @draft.gap
+    or (@draft.has_gap_in(slot.area) and is_level(@layout, @draft.gap.slot, old @draft.gap))
+  claim @has_only_pushed_past(old @draft)
 
-  if @preview.gap.in_folder is none
-      and share_a_row(@layout, slot, @preview.gap.slot)
+  if @draft.gap.in_folder is none
+      and share_a_row(@layout, slot, @draft.gap.slot)
       and @has_passed_offers_up_to(slot) {
-    @preview.push_aside(slot)
+    @draft.push_aside(slot)
   }
 }
 
 // A push shifts every item from the gap to the slot. Until the pointer is past one that offers a
 // folder, that could slide it under a pointer that's backing off, or away from one that's coming.
 fn Drag.has_passed_offers_up_to(self, slot: Slot) -> Bool {
-  gap = @preview.gap.slot
-  end = @preview.gap_for(slot).slot
+  gap = @draft.gap.slot
+  end = @draft.gap_for(slot).slot
   for index in min(gap.index, end.index)..=max(gap.index, end.index) {
     shifted = Slot { ..slot, index }
     if not is_past_center(@layout, shifted, gap, @gesture.trail.point)
-        and @preview.offer_at(shifted) is not none {
+        and @draft.offer_at(shifted) is not none {
       return false
     }
   }
@@ -341,42 +341,41 @@ pub fn Drag.held_rect(self) -> Rect {
 }
 
 // The folder that a drop would make or join now.
-pub fn Drag.offer(self) -> Offer? { @preview.offer_at(try @gesture.paused_center()) }
+pub fn Drag.offer(self) -> Offer? { @draft.offer_at(try @gesture.paused_center()) }
 
 // Drops the item where the pointer is.
 pub fn Drag.finish(edit self) -> Drop {
-  claim result.arrangement.is_rearranged(@preview.start, @preview.capacity)
-  claim keeps_the_rest(result.arrangement, @preview.start, @preview.held)
-  claim result.arrangement.item_at(result.place) == @preview.held
-  claim if (old @gesture).paused_center() is none and not (old @preview).is_grouping() {
-    result.arrangement.groups_nothing_new(@preview.start)
-      and result.outcome is :returned | :inserted
+  claim result.arrangement.is_rearranged(@draft.start, @draft.capacity)
+  claim keeps_the_rest(result.arrangement, @draft.start, @draft.held)
+  claim result.arrangement.item_at(result.place) == @draft.held
+  claim if (old @gesture).paused_center() is none and not (old @draft).is_grouping() {
+    result.arrangement.groups_nothing_new(@draft.start) and result.outcome is :returned | :inserted
   }
 
-  claim if result.outcome is :returned and not @preview.start.pages.is_empty() {
-    result.place == @preview.origin and result.arrangement == @preview.start
+  claim if result.outcome is :returned and not @draft.start.pages.is_empty() {
+    result.place == @draft.origin and result.arrangement == @draft.start
   }
 
-  claim if not (old @preview).is_grouping() and result.outcome is :returned | :inserted {
-    not is_grouping(@preview.origin, result.place)
+  claim if not (old @draft).is_grouping() and result.outcome is :returned | :inserted {
+    not is_grouping(@draft.origin, result.place)
   }
 
   claim if (old self).is_in_step()
-      and @preview.start.fits(@preview.capacity)
+      and @draft.start.fits(@draft.capacity)
       and result.outcome is :made_folder | :joined_folder {
     @gesture.paused_center() is not none
       and (old self).centered_item() is some(target)
-      and result.has_grouped(target, @preview.held)
+      and result.has_grouped(target, @draft.held)
   }
 
   claim if @gesture.paused_center() is not none
-      and @preview.origin.in_folder is none
+      and @draft.origin.in_folder is none
       and (old self).centered_item() is some(target)
-      and can_group(@preview.held, target, @preview.capacity) {
+      and can_group(@draft.held, target, @draft.capacity) {
     result.outcome is :made_folder | :joined_folder
   }
 
-  claim if not @gesture.has_set_off and old @view.page < @preview.start.pages.size {
+  claim if not @gesture.has_set_off and old @view.page < @draft.start.pages.size {
     result.outcome is :returned and @view == old @view
   }
 
@@ -385,40 +384,40 @@ pub fn Drag.finish(edit self) -> Drop {
   claim if (old self).is_in_step() { @view.has_folder_in(result.arrangement) }
 
   outcome = @settle()
-  var arrangement = @preview.shown, place = @preview.gap
+  var arrangement = @draft.shown, place = @draft.gap
 
   // A page that the item left empty is removed, and the later ones move up.
-  if @preview.origin.slot.area is :page(source) and arrangement.pages[source].is_empty() {
-    proof order.empty_page(arrangement.pages, source, @preview.held)
+  if @draft.origin.slot.area is :page(source) and arrangement.pages[source].is_empty() {
+    proof order.empty_page(arrangement.pages, source, @draft.held)
     _ = arrangement.pages.remove(source)
     if place.slot.area is :page(number) and number > source { place.slot.area = :page(number - 1) }
     if @view.page > source { @view.page -= 1 }
   }
 
   if arrangement.pages.is_empty() { arrangement.pages.push([]) }
-  proof order.empty_page([[]], 0, @preview.held)
+  proof order.empty_page([[]], 0, @draft.held)
   @view.page = min(@view.page, arrangement.pages.size - 1)
 
   // This step keeps the proof quick.
-  prove arrangement.groups_nothing_new(@preview.shown)
+  prove arrangement.groups_nothing_new(@draft.shown)
 
   // The last page's only item is back where it began if it's put on a new page.
-  is_back = outcome is :inserted and place == @preview.origin and arrangement == @preview.start
+  is_back = outcome is :inserted and place == @draft.origin and arrangement == @draft.start
   Drop { outcome: if is_back { :returned } else { outcome }, place, arrangement }
 }
 
 // Moves the gap to where the item lands.
 fn Drag.settle(edit self) -> Outcome {
-  claim if @preview.is_grouping() {
-    (old @preview).is_grouping() or result is :made_folder | :joined_folder
+  claim if @draft.is_grouping() {
+    (old @draft).is_grouping() or result is :made_folder | :joined_folder
   }
 
   claim if (old self).is_in_step()
-      and @preview.start.fits(@preview.capacity)
+      and @draft.start.fits(@draft.capacity)
       and result is :made_folder | :joined_folder {
     (old self).centered_item() is some(target)
-      and @preview.shown.get(@preview.gap.slot) is some(made)
-      and made.is_joining(target, @preview.held)
+      and @draft.shown.get(@draft.gap.slot) is some(made)
+      and made.is_joining(target, @draft.held)
       and (result is :made_folder) == (target is :icon(_))
   }
 
@@ -426,32 +425,31 @@ fn Drag.settle(edit self) -> Outcome {
   if @offer() is some(offer) {
     prove if @is_in_step() {
       @gesture.zone is :center(slot)
-        and @preview.has_entered(slot.area)
-        and @preview.offer_at(slot) == offer
+        and @draft.has_entered(slot.area)
+        and @draft.offer_at(slot) == offer
     }
 
-    prove if @is_in_step() and offer.place != @preview.origin {
-      @centered_item() is some(target)
-        and Item.folder(offer.folder).is_joining(target, @preview.held)
+    prove if @is_in_step() and offer.place != @draft.origin {
+      @centered_item() is some(target) and Item.folder(offer.folder).is_joining(target, @draft.held)
     }
 
-    @preview.move_gap(offer.place)
-    if offer.place == @preview.origin { return :returned }
+    @draft.move_gap(offer.place)
+    if offer.place == @draft.origin { return :returned }
     return if offer.folder.icons.size == 2 { :made_folder } else { :joined_folder }
   }
 
   area: Area = :page(@view.page)
   match @gesture.zone {
-    :center(slot) | :rim(slot) => @preview.push_aside(slot)
+    :center(slot) | :rim(slot) => @draft.push_aside(slot)
     :edge(_) => if not @has_turned {
-      @preview.push_aside(Slot { area, index: nearest_index(@layout.page, @gesture.trail.point) })
-    } else if not @preview.has_gap_in(area) {
-      @preview.push_aside(Slot { area, index: @preview.capacity.page - 1 })
+      @draft.push_aside(Slot { area, index: nearest_index(@layout.page, @gesture.trail.point) })
+    } else if not @draft.has_gap_in(area) {
+      @draft.push_aside(Slot { area, index: @draft.capacity.page - 1 })
     }
     :outside => {}
   }
 
-  if @preview.gap == @preview.origin { :returned } else { :inserted }
+  if @draft.gap == @draft.origin { :returned } else { :inserted }
 }
 
 // The claims are written in these terms, which are never compiled.
@@ -468,9 +466,9 @@ pub spec fn View.has_folder_in(self, arrangement: Arrangement) -> Bool {
 // The gap is in step with the pointer, as it is after each event until the drop.
 pub spec fn Drag.is_in_step(self) -> Bool {
   opaque
-  if @view.page > @preview.start.pages.size { return false }
+  if @view.page > @draft.start.pages.size { return false }
   if @view.open_folder is some(slot) {
-    return @gesture.zone is :outside and is_inside(@preview.gap, slot)
+    return @gesture.zone is :outside and is_inside(@draft.gap, slot)
   }
 
   if @gesture.zone.slot() is some(slot)
@@ -478,19 +476,19 @@ pub spec fn Drag.is_in_step(self) -> Bool {
     return false
   }
 
-  if @preview.gap != @preview.origin and not @has_gap_under_pointer() { return false }
+  if @draft.gap != @draft.origin and not @has_gap_under_pointer() { return false }
   :center(slot) = @gesture.zone else return true
   is_in_center(@layout, slot, @gesture.trail.point)
     and (slot.area is :dock or slot.area == :page(@view.page))
-    and @preview.has_entered(slot.area)
+    and @draft.has_entered(slot.area)
 }
 
 // A gap that has left its origin is on the page, or in the dock, that the pointer is over. So the
 // icons that it spilled are back once the pointer leaves, or the page turns.
 spec fn Drag.has_gap_under_pointer(self) -> Bool {
   match @gesture.zone {
-    :center(slot) | :rim(slot) => @preview.has_gap_in(slot.area)
-    :edge(_) => @preview.has_gap_in(:page(@view.page))
+    :center(slot) | :rim(slot) => @draft.has_gap_in(slot.area)
+    :edge(_) => @draft.has_gap_in(:page(@view.page))
     :outside => false
   }
 }
@@ -499,8 +497,8 @@ spec fn Drag.has_gap_under_pointer(self) -> Bool {
 // folder and now shows nothing. So an item that's there when a pause ends was there when it began.
 pub spec fn Drag.holds_still_since(self, before: Drag) -> Bool {
   if @gesture.zone is :center(slot) and @gesture.zone == before.gesture.zone {
-    identical(@preview, before.preview)
-      or (before.preview.offer_at(slot) is none and @centered_item() is none)
+    identical(@draft, before.draft)
+      or (before.draft.offer_at(slot) is none and @centered_item() is none)
   } else {
     true
   }
@@ -517,22 +515,22 @@ pub spec fn Drag.has_kept_its_aim(self, before: Drag) -> Bool {
   @gesture.since == @gesture.now
     or (before.gesture.zone is :center(was)
       and @gesture.since == before.gesture.since
-      and @preview.held == before.preview.held
-      and @preview.rest_at(slot) == before.preview.rest_at(was))
+      and @draft.held == before.draft.held
+      and @draft.rest_at(slot) == before.draft.rest_at(was))
 }
 
 // The gap is in the row that it was in, or in the one that the item came from, or in a folder.
 pub spec fn Drag.has_kept_its_row(self, gap_before: Place) -> Bool {
-  @preview.gap.in_folder is not none
-    or is_level(@layout, @preview.gap.slot, gap_before)
-    or is_level(@layout, @preview.gap.slot, @preview.origin)
+  @draft.gap.in_folder is not none
+    or is_level(@layout, @draft.gap.slot, gap_before)
+    or is_level(@layout, @draft.gap.slot, @draft.origin)
 }
 
 // Each item that offered a folder, and that the gap has crossed, had its center between the pointer
 // and the gap.
-pub spec fn Drag.has_only_pushed_past(self, before: Preview) -> Bool {
-  if @preview.gap == before.gap { return true }
-  (from, to) = (before.gap.slot, @preview.gap.slot)
+pub spec fn Drag.has_only_pushed_past(self, before: Draft) -> Bool {
+  if @draft.gap == before.gap { return true }
+  (from, to) = (before.gap.slot, @draft.gap.slot)
   every index in min(from.index, to.index)..=max(from.index, to.index) {
     before.offer_at(Slot { ..from, index }) is none
       or has_center_toward(@layout, Slot { ..from, index }, from, @gesture.trail.point)
@@ -542,7 +540,7 @@ pub spec fn Drag.has_only_pushed_past(self, before: Preview) -> Bool {
 // The item that's shown in the slot whose center the pointer is in.
 pub spec fn Drag.centered_item(self) -> Item? {
   :center(slot) = @gesture.zone else return none
-  if @preview.gap == Place { slot } { none } else { @preview.shown.get(slot) }
+  if @draft.gap == Place { slot } { none } else { @draft.shown.get(slot) }
 }
 
 // The drop has put the held icon with this item, and its outcome says which kind that was.

@@ -30,15 +30,15 @@ pub fn at_rest(arrangement: Arrangement, view: View, layout: Layout) -> Scene {
 }
 
 pub fn during(drag: Drag) -> Scene {
-  gap = drag.preview.gap
+  gap = drag.draft.gap
   held = Held {
-    item: drag.preview.held,
+    item: drag.draft.held,
     rect: drag.held_rect(),
     gap: if is_on_screen(gap, drag.view) { rect_of(drag.layout, gap) } else { none },
   }
 
   Scene {
-    ..backdrop(drag.preview.shown, drag.view, drag.layout, gap),
+    ..backdrop(drag.draft.shown, drag.view, drag.layout, gap),
     held,
     folder_preview: folder_preview(drag),
   }

@@ -6,7 +6,7 @@ import ./arrangement { Area, Arrangement, Capacity, Folder, Item, Place, Slot, a
 import ./moves { can_group, moved }
 import ./order { Remnant, keeps_the_rest, rest_of }
 
-pub type Preview {
+pub type Draft {
   pub readonly start: Arrangement,
   pub readonly capacity: Capacity,
   pub readonly held: Item,
@@ -27,33 +27,34 @@ pub type Preview {
   claim keeps_the_rest(@shown, @start, @held) and @shown.item_at(@gap) == @held
   claim @is_grouping() or @shown.groups_nothing_new(@start)
 
-pub spec fn Preview.is_grouping(self) -> Bool { moves.is_grouping(@origin, @gap) }
+pub spec fn Draft.is_grouping(self) -> Bool { moves.is_grouping(@origin, @gap) }
 
 // The gap is at the origin, or in a slot of this area.
-pub spec fn Preview.has_entered(self, area: Area) -> Bool { @gap == @origin or @has_gap_in(area) }
+pub spec fn Draft.has_entered(self, area: Area) -> Bool { @gap == @origin or @has_gap_in(area) }
 
 // The gap is as near to this slot as it can get.
-pub spec fn Preview.is_pushed(self, slot: Slot) -> Bool {
+pub spec fn Draft.is_pushed(self, slot: Slot) -> Bool {
   place = @gap_for(slot)
   @gap == place or (place != @origin and moved(@start, @origin, place, @capacity) is none)
 }
 
 // The name and the icons of what's shown in a slot, with the held item's icons left out.
-pub spec fn Preview.rest_at(self, slot: Slot) -> [Remnant] {
+pub spec fn Draft.rest_at(self, slot: Slot) -> [Remnant] {
   opaque
   if @shown.get(slot) is some(item) { rest_of(item, @held) } else { [] }
 }
 
-// A folder that the held icon could be dropped into, as it would be afterward.
+// A folder that the held icon could be dropped into, as it would be afterward. After a pause, the
+// scene shows it as the folder preview.
 pub data Offer { place: Place, folder: Folder }
 
 // Returns none if there's nothing at the origin.
-pub fn lift(start: Arrangement, origin: Place, capacity: Capacity) -> Preview? {
-  Preview { start, capacity, held: try start.item_at(origin), origin, gap: origin, shown: start }
+pub fn lift(start: Arrangement, origin: Place, capacity: Capacity) -> Draft? {
+  Draft { start, capacity, held: try start.item_at(origin), origin, gap: origin, shown: start }
 }
 
 // The gap stays where it is if there's no room there, as in a full dock.
-pub fn Preview.move_gap(edit self, place: Place) {
+pub fn Draft.move_gap(edit self, place: Place) {
   if place == @gap { return }
   @shown = if place == @origin {
     @start
@@ -65,7 +66,7 @@ pub fn Preview.move_gap(edit self, place: Place) {
 }
 
 // Opens the gap at a position in the held icon's own folder, or at its last if there are too few.
-pub fn Preview.move_gap_in_folder(edit self, index: Size) {
+pub fn Draft.move_gap_in_folder(edit self, index: Size) {
   require @origin.in_folder is not none
 
   slot = @origin.slot
@@ -74,7 +75,7 @@ pub fn Preview.move_gap_in_folder(edit self, index: Size) {
 }
 
 // Opens the gap at a slot, or just after the area's last item if the slot is beyond that.
-pub fn Preview.push_aside(edit self, slot: Slot) {
+pub fn Draft.push_aside(edit self, slot: Slot) {
   claim @is_pushed(slot)
   claim if (old self).is_pushed(slot) { identical(self, old self) }
   claim @gap == old @gap or @has_gap_in(slot.area)
@@ -88,21 +89,21 @@ pub fn Preview.push_aside(edit self, slot: Slot) {
   @move_gap(@gap_for(slot))
 }
 
-pub fn Preview.gap_for(self, slot: Slot) -> Place {
+pub fn Draft.gap_for(self, slot: Slot) -> Place {
   others = @start.items(slot.area).size - if is_slot_of(@origin, slot.area) { 1 } else { 0 }
   Place { slot: Slot { ..slot, index: min(slot.index, others) } }
 }
 
 // Sends the gap back to the origin, unless it's in the area that the pointer is now over.
-pub fn Preview.enter(edit self, area: Area?) {
+pub fn Draft.enter(edit self, area: Area?) {
   if area != @gap.slot.area { @move_gap(@origin) }
 }
 
-pub fn Preview.has_gap_in(self, area: Area) -> Bool { is_slot_of(@gap, area) }
+pub fn Draft.has_gap_in(self, area: Area) -> Bool { is_slot_of(@gap, area) }
 
 // What a slot looks like. The held item stands for its gap, but isn't seen in a folder that it has
 // been dragged out of.
-pub fn Preview.seen_at(self, slot: Slot) -> Item? {
+pub fn Draft.seen_at(self, slot: Slot) -> Item? {
   claim @rest_at(slot) == if result is some(seen) { rest_of(seen, @held) } else { [] }
 
   item = try @shown.get(slot)
@@ -116,7 +117,7 @@ pub fn Preview.seen_at(self, slot: Slot) -> Item? {
 
 // What a drop onto the item that's shown in a slot would make. The slot has to be in the area that
 // was last entered, since a spill shifts the items on later pages.
-pub fn Preview.offer_at(self, slot: Slot) -> Offer? {
+pub fn Draft.offer_at(self, slot: Slot) -> Offer? {
   // The offer is the icon's own folder, or else a move that joins it to the item that's shown.
   claim if @has_entered(slot.area) and result is some(offer) and offer.place != @origin {
     moves.is_grouping(@origin, offer.place)
