@@ -341,7 +341,7 @@ pub fn Board.drop(edit self, point: Point, time: Duration) -> Drop? {
     if dropped.outcome is :made_folder | :joined_folder {
       before.gesture.has_paused_by(time, @timing.group_delay)
         and before.gesture.zone is :center(slot)
-        and layouts.is_in_center(@layout, slot, point)
+        and layouts.is_in_center_spec(@layout, slot, point)
         and before.centered_item() is some(target)
         and dropped.has_grouped(target, before.draft.held)
     } else {
@@ -364,7 +364,7 @@ pub fn Board.drop(edit self, point: Point, time: Duration) -> Drop? {
   drag.move_to(point, time)
 
   // The pointer is still in the center. This step and the next keep the proof quick.
-  prove if drag.gesture.zone is :center(slot) { layouts.is_in_center(@layout, slot, point) }
+  prove if drag.gesture.zone is :center(slot) { layouts.is_in_center_spec(@layout, slot, point) }
 
   // What was paused over is still there, unless it offered no folder.
   prove if old @drag is some(before) and drag.gesture.paused_center() is some(slot) {

@@ -3,8 +3,8 @@ import ./arrangement { Area, Arrangement, Icon, Item, Place, Slot }
 import ./changes { Change }
 import ./gesture { Gesture, Timing }
 import ./layout {
-  Coordinate, Layout, Point, Rect, has_center_toward, is_in_center, is_level, is_past_center,
-  nearest_index, rect_of, share_a_row, slot_at, zone_at,
+  Coordinate, Layout, Point, Rect, is_past_center_spec, is_in_center_spec, share_a_row_spec,
+  is_past_center, nearest_index, rect_of, share_a_row, slot_at, zone_at,
 }
 import ./moves { can_group, is_grouping, is_inside }
 import ./order { keeps_the_rest }
@@ -303,7 +303,7 @@ fn Drag.move_over_page(edit self, point: Point) {
 fn Drag.make_way(edit self, slot: Slot) {
   require @gesture.has_set_off
   claim @draft.gap == old @draft.gap
-    or (@draft.has_gap_in(slot.area) and is_level(@layout, @draft.gap.slot, old @draft.gap))
+    or (@draft.has_gap_in(slot.area) and share_a_row_spec(@layout, @draft.gap.slot, old @draft.gap))
   claim @has_only_pushed_past(old @draft)
 
   if @draft.gap.in_folder is none
@@ -478,7 +478,7 @@ pub spec fn Drag.is_in_step(self) -> Bool {
 
   if @draft.gap != @draft.origin and not @has_gap_under_pointer() { return false }
   :center(slot) = @gesture.zone else return true
-  is_in_center(@layout, slot, @gesture.trail.point)
+  is_in_center_spec(@layout, slot, @gesture.trail.point)
     and (slot.area is :dock or slot.area == :page(@view.page))
     and @draft.has_entered(slot.area)
 }
@@ -522,8 +522,8 @@ pub spec fn Drag.has_kept_its_aim(self, before: Drag) -> Bool {
 // The gap is in the row that it was in, or in the one that the item came from, or in a folder.
 pub spec fn Drag.has_kept_its_row(self, gap_before: Place) -> Bool {
   @draft.gap.in_folder is not none
-    or is_level(@layout, @draft.gap.slot, gap_before)
-    or is_level(@layout, @draft.gap.slot, @draft.origin)
+    or share_a_row_spec(@layout, @draft.gap.slot, gap_before)
+    or share_a_row_spec(@layout, @draft.gap.slot, @draft.origin)
 }
 
 // Each item that offered a folder, and that the gap has crossed, had its center between the pointer
@@ -533,7 +533,7 @@ pub spec fn Drag.has_only_pushed_past(self, before: Draft) -> Bool {
   (from, to) = (before.gap.slot, @draft.gap.slot)
   every index in min(from.index, to.index)..=max(from.index, to.index) {
     before.offer_at(Slot { ..from, index }) is none
-      or has_center_toward(@layout, Slot { ..from, index }, from, @gesture.trail.point)
+      or is_past_center_spec(@layout, Slot { ..from, index }, from, @gesture.trail.point)
   }
 }
 

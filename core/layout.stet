@@ -147,15 +147,15 @@ pub fn slot_at(layout: Layout, point: Point, page: Size) -> Slot? {
 pub fn zone_at(layout: Layout, point: Point, page: Size) -> Zone {
   claim if result.slot() is some(slot) { has_slot(layout, slot) }
   claim if result is :center(slot) {
-    is_in_center(layout, slot, point) and (slot.area is :dock or slot.area == :page(page))
+    is_in_center_spec(layout, slot, point) and (slot.area is :dock or slot.area == :page(page))
   }
 
-  claim if slot_at(layout, point, page) is some(slot) and is_in_center(layout, slot, point) {
+  claim if slot_at(layout, point, page) is some(slot) and is_in_center_spec(layout, slot, point) {
     result == :center(slot)
   }
 
   match (slot_at(layout, point, page), edge_at(layout, point)) {
-    (some(slot), _) if is_central(layout, slot, point) => :center(slot)
+    (some(slot), _) if is_in_center(layout, slot, point) => :center(slot)
     (some(slot), _) if slot.area is :dock => :rim(slot)
     (_, some(side)) => :edge(side)
     (some(slot), none) => :rim(slot)
@@ -163,7 +163,7 @@ pub fn zone_at(layout: Layout, point: Point, page: Size) -> Zone {
   }
 }
 
-fn is_central(layout: Layout, slot: Slot, point: Point) -> Bool {
+fn is_in_center(layout: Layout, slot: Slot, point: Point) -> Bool {
   grid = grid_of(layout, slot.area)
   center = grid.slot_center(slot.index)
   (point.x - center.x).abs() * 200 <= grid.slot_width * layout.center_percent
@@ -172,7 +172,7 @@ fn is_central(layout: Layout, slot: Slot, point: Point) -> Bool {
 
 // Whether all of a slot's center is between the point and a gap in its row. Height doesn't count.
 pub fn is_past_center(layout: Layout, slot: Slot, gap: Slot, point: Point) -> Bool {
-  claim result == has_center_toward(layout, slot, gap, point)
+  claim result == is_past_center_spec(layout, slot, gap, point)
 
   grid = grid_of(layout, slot.area)
   middle = grid.slot_center(slot.index).x
@@ -191,7 +191,8 @@ fn edge_at(layout: Layout, point: Point) -> Side? {
   if point.x >= right - layout.edge_width { :right } else { none }
 }
 
-// The claims are written in these terms, which share no code with the functions above.
+// The claims are written in these terms, which share no code with the functions above. One whose
+// name ends in `_spec` checks the function that has the rest of that name.
 
 pub spec fn has_slot(layout: Layout, slot: Slot) -> Bool {
   grid = (if slot.area is :dock { layout.dock } else { some(layout.page) }) else return false
@@ -199,7 +200,7 @@ pub spec fn has_slot(layout: Layout, slot: Slot) -> Bool {
 }
 
 // The point is in the slot, and within the middle `center_percent` of its width and of its height.
-pub spec fn is_in_center(layout: Layout, slot: Slot, point: Point) -> Bool {
+pub spec fn is_in_center_spec(layout: Layout, slot: Slot, point: Point) -> Bool {
   grid = (if slot.area is :dock { layout.dock } else { some(layout.page) }) else return false
   (x, y) = grid.offset_in_slot(slot.index, point)
   grid.has_in_slot(slot.index, point)
@@ -208,7 +209,7 @@ pub spec fn is_in_center(layout: Layout, slot: Slot, point: Point) -> Bool {
 }
 
 // The place is a slot in the same row as this one, on the same page or in the dock.
-pub spec fn is_level(layout: Layout, slot: Slot, place: Place) -> Bool {
+pub spec fn share_a_row_spec(layout: Layout, slot: Slot, place: Place) -> Bool {
   columns = if slot.area is :dock { layout.dock?.columns else 1 } else { layout.page.columns }
   place.in_folder is none
     and place.slot.area == slot.area
@@ -216,7 +217,7 @@ pub spec fn is_level(layout: Layout, slot: Slot, place: Place) -> Bool {
 }
 
 // The point is left or right of the slot's whole center, and the gap is on the other side.
-pub spec fn has_center_toward(layout: Layout, slot: Slot, gap: Slot, point: Point) -> Bool {
+pub spec fn is_past_center_spec(layout: Layout, slot: Slot, gap: Slot, point: Point) -> Bool {
   grid = (if slot.area is :dock { layout.dock } else { some(layout.page) }) else return false
   (x, _) = grid.offset_in_slot(slot.index, point)
   if 0 <= x < grid.slot_width and is_in_middle(x, grid.slot_width, layout.center_percent) {
