@@ -196,9 +196,9 @@ fn gesture_after(before: Drag, view: View, draft: Draft) -> Gesture {
       was.zone.on_page(view.page)
     }
 
-  claim if result.zone is :center(_) and result.since != result.now {
+  claim if result.zone is :center(_) and result.group_since != result.now {
     was.zone is :center(slot)
-      and result.since == was.since
+      and result.group_since == was.group_since
       and draft.held == before.draft.held
       and draft.rest_at(slot.on_page(view.page)) == before.draft.rest_at(slot)
   }
@@ -512,9 +512,9 @@ pub spec fn Drag.has_kept_its_aim(self, before: Drag) -> Bool {
   }
 
   :center(slot) = @gesture.zone else return true
-  @gesture.since == @gesture.now
+  @gesture.group_since == @gesture.now
     or (before.gesture.zone is :center(was)
-      and @gesture.since == before.gesture.since
+      and @gesture.group_since == before.gesture.group_since
       and @draft.held == before.draft.held
       and @draft.rest_at(slot) == before.draft.rest_at(was))
 }

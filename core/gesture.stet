@@ -24,10 +24,12 @@ pub type Gesture {
   pub readonly trail: Trail,
   pub readonly zone: Zone = :outside,
   pub readonly now: Duration,
-  // When the wait for a folder, or for a page to turn, began.
-  pub readonly since: Duration,
-  // When the wait for a push began. In a center, a fast move restarts it even after the other ends.
+  // When the wait for a folder began.
+  pub readonly group_since: Duration,
+  // When the wait for a push began. A fast move restarts it even once a folder is on offer.
   pub readonly push_since: Duration,
+  // When the wait for the next page turn began.
+  pub readonly turn_since: Duration,
   // On a rim, the square of the closest that the pointer has come to the slot's center.
   closest: Int? = none,
 }
@@ -38,8 +40,9 @@ pub fn Gesture.new(point: Point, time: Duration, timing: Timing) -> Gesture {
     grabbed_at: point,
     trail: Trail(point),
     now: time,
-    since: time,
+    group_since: time,
     push_since: time,
+    turn_since: time,
   }
 }
 
@@ -52,11 +55,11 @@ pub fn Gesture.move_to(edit self, point: Point, zone: Zone, layout: Layout) -> S
   claim @zone == zone and @now == old @now and @timing == old @timing
 
   // Entering a zone, or moving fast before a pause is complete, starts the wait again.
-  claim if zone != old @zone { @since == @now }
+  claim if zone != old @zone { @group_since == @now and @turn_since == @now }
   claim if zone is :center(_)
       and (old self).paused_center() is none
       and @trail.is_faster_than(@timing.pause_speed) {
-    @since == @now
+    @group_since == @now
   }
 
   claim @trail.point == point and (point == old @trail.point or @is_timed_from(old self))
@@ -69,8 +72,7 @@ pub fn Gesture.move_to(edit self, point: Point, zone: Zone, layout: Layout) -> S
   is_fast = @trail.is_faster_than(@timing.pause_speed)
   if zone != previous {
     @zone = zone
-    @since = @now
-    @push_since = @now
+    @restart_waits()
     @closest = none
   }
 
@@ -82,7 +84,7 @@ pub fn Gesture.move_to(edit self, point: Point, zone: Zone, layout: Layout) -> S
   if is_fast { @push_since = @now }
   match zone {
     // Once a folder is on offer, the wobble of a lifting finger mustn't withdraw it.
-    :center(_) => if is_fast and @paused_center() is none { @since = @now }
+    :center(_) => if is_fast and @paused_center() is none { @group_since = @now }
     :rim(slot) => {
       // An icon mustn't run from a pointer that's still creeping toward its center.
       center = grid_of(layout, slot.area).slot_center(slot.index)
@@ -116,8 +118,9 @@ pub fn Gesture.rest_in(edit self, zone: Zone, layout: Layout) {
 }
 
 pub fn Gesture.restart_waits(edit self) {
-  @since = @now
+  @group_since = @now
   @push_since = @now
+  @turn_since = @now
 }
 
 // Until it sets off, a finger may tremble by up to half the edge width. Both sides are squared, so
@@ -130,7 +133,7 @@ pub fn Gesture.is_tremor(self, point: Point, layout: Layout) -> Bool {
 // The slot over whose center the pointer has paused for long enough to make a folder.
 pub fn Gesture.paused_center(self) -> Slot? {
   if not @has_set_off { return none }
-  if @zone is :center(slot) and @now - @since >= @timing.group_delay { slot } else { none }
+  if @zone is :center(slot) and @now - @group_since >= @timing.group_delay { slot } else { none }
 }
 
 // The slot over which the pointer has paused for long enough to push its item.
@@ -143,8 +146,8 @@ pub fn Gesture.paused_slot(self) -> Slot? {
 pub fn Gesture.take_turns(edit self) -> Int {
   :edge(side) = @zone else return 0
   if not @has_set_off { return 0 }
-  turns = (@now - @since) / @timing.turn_delay
-  @since += @timing.turn_delay * turns
+  turns = (@now - @turn_since) / @timing.turn_delay
+  @turn_since += @timing.turn_delay * turns
   match side {
     :left => -turns
     :right => turns
@@ -153,7 +156,7 @@ pub fn Gesture.take_turns(edit self) -> Int {
 
 // Whether the pointer has waited out a delay in a center, if it stays there until the given time.
 pub spec fn Gesture.has_paused_by(self, time: Duration, delay: Duration) -> Bool {
-  @has_set_off and @zone is :center(_) and max(@now, time) - @since >= delay
+  @has_set_off and @zone is :center(_) and max(@now, time) - @group_since >= delay
 }
 
 spec fn Gesture.has_entered_or_set_off(self, before: Gesture) -> Bool {
@@ -167,7 +170,8 @@ pub spec fn Gesture.is_timed_from(self, before: Gesture) -> Bool {
   is_interrupted = @trail.point != before.trail.point
     and @trail.is_faster_than(@timing.pause_speed)
     and not before.has_paused_by(@now, @timing.group_delay)
-  @since == if @has_entered_or_set_off(before) or is_interrupted { @now } else { before.since }
+  @group_since
+    == if @has_entered_or_set_off(before) or is_interrupted { @now } else { before.group_since }
 }
 
 // Whether the pointer has waited out the push delay over a slot, if it stays until the given time.
