@@ -283,7 +283,7 @@ fn Drag.move_over_page(edit self, point: Point) {
 
   zone = zone_at(@layout, point, @view.page)
   if zone != @gesture.zone { @has_turned = false }
-  passed = @gesture.move_to(point, zone, @layout)
+  exited = @gesture.move_to(point, zone, @layout)
   if not @gesture.has_set_off { return }
   area: Area? = match zone {
     :center(slot) | :rim(slot) => slot.area
@@ -292,7 +292,7 @@ fn Drag.move_over_page(edit self, point: Point) {
   }
 
   @draft.enter(area)
-  if passed is some(slot) and slot.area == area { @make_way(slot) }
+  if exited is some(slot) and slot.area == area { @make_way(slot) }
 
   // An item only stands its ground if a pause over it could make a folder.
   if zone.slot() is some(slot) and @draft.offer_at(slot) is none { @make_way(slot) }

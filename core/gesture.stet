@@ -50,7 +50,8 @@ pub fn Gesture.new(point: Point, time: Duration, timing: Timing) -> Gesture {
 // often arrive a little out of order.
 pub fn Gesture.wait_until(edit self, time: Duration) { @now = max(@now, time) }
 
-// Moves the pointer to a point in the given zone, and returns the slot that it swept past, if any.
+// Moves the pointer to a point in the given zone. If the move is fast, it returns any slot that the
+// pointer is exiting or has just exited, whether it went through that slot or backed out of it.
 pub fn Gesture.move_to(edit self, point: Point, zone: Zone, layout: Layout) -> Slot? {
   claim @zone == zone and @now == old @now and @timing == old @timing
 

@@ -42,7 +42,7 @@ test "a fast move restarts the wait, even if another at the same instant takes i
   expect gesture.paused_center() == second
 }
 
-test "a slot is passed on the way out of it, and not on the way in" {
+test "a slot is exited on the way out of it, and not on the way in" {
   var gesture = start()
   expect gesture.go(105, 10ms) != second
   expect gesture.go(115, 20ms) is none

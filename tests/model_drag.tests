@@ -7,8 +7,8 @@ import springboard {
 import ./model { icons_in, items_in, marked, marker, place_of, replaced, tidied, without }
 import ./model_changes { Request, granted, page_after, traced }
 import ./model_pointer {
-  Sample, Spot, area_rects, arrival, covers, departure, is_beyond, nearest_slot, paused_on_rim,
-  paused_over, rect_at, rects, rested_in_center, slot_of, slot_under, spot_at, swept_past,
+  Sample, Spot, area_rects, arrival, covers, exited_slot, is_beyond, nearest_slot, paused_on_rim,
+  paused_over, rect_at, rects, rested_in_center, set_off_at, slot_of, slot_under, spot_at,
 }
 
 // What's on the screen, during a drag or between drags.
@@ -105,25 +105,25 @@ pub fn Screen.grab(self, timing: Timing, point: Point, time: Duration) -> ModelD
 
 fn ModelDrag.spot(self) -> Spot { @path[@path.size - 1].spot }
 
-fn ModelDrag.has_departed(self) -> Bool { departure(@path, @layout) is not none }
+fn ModelDrag.has_set_off(self) -> Bool { set_off_at(@path, @layout) is not none }
 
 // What the pointer would be over at a point. A tremor doesn't reach behind an open folder.
 fn ModelDrag.spot_for(self, point: Point) -> Spot {
   path = @path + [Sample { point, time: @now, spot: :nothing }]
-  if @open_folder is not none and departure(path, @layout) is none { return :nothing }
+  if @open_folder is not none and set_off_at(path, @layout) is none { return :nothing }
   spot_at(@layout, @page, @open_folder is not none, point)
 }
 
 pub fn ModelDrag.tick(edit self, time: Duration) {
   @now = max(@now, time)
-  departed = departure(@path, @layout) else return
+  set_off = set_off_at(@path, @layout) else return
   if paused_on_rim(@path, @now, @timing, @layout) is some(slot) { @push(slot) }
   if rested_in_center(@path, @now, @timing) is some(slot) and @folder_at(slot) is none {
     @push(slot)
   }
 
   :edge(direction) = @spot() else return
-  began = @path[max(arrival(@path), departed)].time
+  began = @path[max(arrival(@path), set_off)].time
   spare_pages = if @start.pages[@start.pages.size - 1].is_empty() { 0 } else { 1 }
   while began + @timing.turn_delay * (@turns + 1) <= @now {
     @turns += 1
@@ -143,8 +143,8 @@ pub fn ModelDrag.move_to(edit self, point: Point, time: Duration) {
     @page_on_arrival = @page
   }
 
-  @path.push(Sample { point, time: @now, spot, is_restart: not @has_departed() })
-  if not @has_departed() { return }
+  @path.push(Sample { point, time: @now, spot, is_restart: not @has_set_off() })
+  if not @has_set_off() { return }
   if spot is :in_folder(index) {
     @gap.in_folder = min(index, icons_in(@home()).size - 1)
     return
@@ -153,7 +153,7 @@ pub fn ModelDrag.move_to(edit self, point: Point, time: Duration) {
   area: Area? = if spot is :edge(_) { :page(@page) } else { slot_of(spot)?.area }
   if @open_folder is not none or area != @gap.slot.area { @gap = @held.place }
   @open_folder = none
-  if swept_past(@path, @timing, @layout) is some(slot) and slot.area == area { @sweep(slot) }
+  if exited_slot(@path, @timing, @layout) is some(slot) and slot.area == area { @sweep(slot) }
   if slot_of(spot) is some(slot) and @folder_at(slot) is none { @sweep(slot) }
 }
 
@@ -278,7 +278,7 @@ fn ModelDrag.folder_at(self, slot: Slot) -> Folder? {
 }
 
 fn ModelDrag.folder_preview(self) -> FolderPreview? {
-  if not @has_departed() { return none }
+  if not @has_set_off() { return none }
   slot = try paused_over(@path, @now, @timing)
   FolderPreview { folder: try @folder_at(slot), rect: rect_at(@layout, Place { slot }) }
 }
@@ -309,7 +309,7 @@ pub fn ModelDrag.drop(edit self, point: Point, time: Duration) -> (Drop, Screen)
 }
 
 fn ModelDrag.land(edit self) -> (Outcome, Arrangement) {
-  if not @has_departed() { return (:returned, @start) }
+  if not @has_set_off() { return (:returned, @start) }
   if paused_over(@path, @now, @timing) is some(slot)
       and @shown_at(slot) is some(target)
       and @folder_at(slot) is some(folder) {

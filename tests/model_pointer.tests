@@ -9,7 +9,8 @@ pub fn slot_of(spot: Spot) -> Slot? {
   if spot is :center(slot) | :rim(slot) { slot } else { none }
 }
 
-// The waits start again at the departure, and at a sample that a change adds at the same point.
+// The waits start again when the pointer sets off, and at a sample that a change adds at the same
+// point.
 pub data Sample { point: Point, time: Duration, spot: Spot, is_restart: Bool = false }
 
 pub fn rects(grid: Grid) -> List<Rect> {
@@ -106,8 +107,8 @@ fn fresh_start(path: [Sample]) -> Size {
   max(arrival(path), path.find_last_where(sample => sample.is_restart) else 0)
 }
 
-// The first sample that's more than half the edge width from the grab.
-pub fn departure(path: [Sample], layout: Layout) -> Size? {
+// The pointer sets off at the first sample that's more than half the edge width from the grab.
+pub fn set_off_at(path: [Sample], layout: Layout) -> Size? {
   path.find_where(
     sample => F64(squared(sample.point, path[0].point)).sqrt() > F64(layout.edge_width) / 2.0
   )
@@ -156,7 +157,7 @@ pub fn paused_on_rim(path: [Sample], now: Duration, timing: Timing, layout: Layo
 }
 
 // The slot that a fast pointer is leaving by its rim, or else the one that it has just left.
-pub fn swept_past(path: [Sample], timing: Timing, layout: Layout) -> Slot? {
+pub fn exited_slot(path: [Sample], timing: Timing, layout: Layout) -> Slot? {
   at = path.size - 1
   if not is_fast(path, at, timing) { return none }
   if path[at].spot is :rim(slot) {

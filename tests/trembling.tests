@@ -51,7 +51,7 @@ test "the first move beyond a tremor starts the wait for a push, however slow it
   expect has_gap_at(board, 4)
 }
 
-test "the first move beyond a tremor can pass the slot that the tremor reached" {
+test "the first move beyond a tremor can push the slot that the tremor reached" {
   var board = grabbed("a b c", Point(89, 50))
   board.move_to(Point(90, 50), 50ms)
   board.move_to(Point(225, 50), 100ms)
