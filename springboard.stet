@@ -7,12 +7,13 @@ pub module
 
 import ./core/arrangement as arrangements
 import ./core/changes { Change }
-import ./core/drag as drags { Drag, View }
+import ./core/drag as drags { Drag }
 import ./core/gesture
 import ./core/layout as layouts
 import ./core/moves { is_grouping }
 import ./core/order { keeps_the_rest }
 import ./core/scene as scenes
+import ./core/view { View }
 
 // What is arranged.
 pub type Icon = arrangements.Icon
@@ -234,7 +235,7 @@ pub fn Board.show_page(edit self, page: Int) -> Bool {
 pub fn Board.place_at(self, point: Point) -> Place? {
   claim never panics
 
-  drags.place_at(@arrangement, @view, @layout, point)
+  @view.place_at(@arrangement, @layout, point)
 }
 
 // Opens a folder, and shows its page, so that its icons can be dragged. Returns false during a

@@ -1,17 +1,15 @@
 // One drag, from the grab to the drop. It applies what the gesture means to the draft.
 import ./arrangement { Area, Arrangement, Icon, Item, Place, Slot }
 import ./changes { Change }
+import ./draft { Draft, Offer, lift }
 import ./gesture { Gesture, Timing }
 import ./layout {
-  Coordinate, Layout, Point, Rect, is_past_center_spec, is_in_center_spec, share_a_row_spec,
-  is_past_center, nearest_index, rect_of, share_a_row, slot_at, zone_at,
+  Coordinate, Layout, Point, Rect, is_in_center_spec, is_past_center, is_past_center_spec,
+  nearest_index, rect_of, share_a_row, share_a_row_spec, slot_at, zone_at,
 }
 import ./moves { can_group, is_grouping, is_inside }
 import ./order { keeps_the_rest }
-import ./draft { Offer, Draft, lift }
-
-// The part of an arrangement that's on the screen.
-pub data View { page: Size = 0, open_folder: Slot? = none }
+import ./view { View }
 
 pub type Drag {
   pub readonly layout: Layout,
@@ -77,29 +75,6 @@ pub type Outcome = returned | inserted | made_folder | joined_folder
 // What a drop did, where the item is now, and the whole arrangement afterward.
 pub data Drop { outcome: Outcome, place: Place, arrangement: Arrangement }
 
-// The place of the item under a point. While a folder is open, only its icons can be reached.
-pub fn place_at(arrangement: Arrangement, view: View, layout: Layout, point: Point) -> Place? {
-  place = match view.open_folder {
-    some(slot) => Place { slot, in_folder: try layout.folder.index_at(point) }
-    none => Place { slot: try slot_at(layout, point, view.page) }
-  }
-
-  if arrangement.item_at(place) is none { none } else { place }
-}
-
-// The same page stays showing after a change, and a folder stays open for as long as it's a folder.
-pub fn View.after(self, change: Change, before: Arrangement) -> View {
-  var view = View { page: change.page_after(@page) }
-  if @open_folder is some(slot)
-      and before.get(slot) is some(folder)
-      and change.place_after(folder, Place { slot }) is some(place)
-      and change.after.get(place.slot) is some(:folder(_)) {
-    view.open_folder = place.slot
-  }
-
-  view
-}
-
 // Returns none if there's no item under the point.
 pub fn begin(
   arrangement: Arrangement,
@@ -109,7 +84,7 @@ pub fn begin(
   point: Point,
   time: Duration,
 ) -> Drag? {
-  origin = try place_at(arrangement, view, layout, point)
+  origin = try view.place_at(arrangement, layout, point)
   draft = try lift(arrangement, origin, layout.capacity())
   gesture = Gesture(point, time, timing)
   Drag { layout, view, gesture, draft, grabbed_rect: rect_of(layout, origin) }
@@ -453,15 +428,6 @@ fn Drag.settle(edit self) -> Outcome {
 }
 
 // The claims are written in these terms, which are never compiled.
-
-// Its page exists, and so does any folder that it has open.
-pub spec fn View.is_of(self, arrangement: Arrangement) -> Bool {
-  @page < arrangement.pages.size and @has_folder_in(arrangement)
-}
-
-pub spec fn View.has_folder_in(self, arrangement: Arrangement) -> Bool {
-  if @open_folder is some(slot) { arrangement.get(slot) is some(:folder(_)) } else { true }
-}
 
 // The gap is in step with the pointer, as it is after each event until the drop.
 pub spec fn Drag.is_in_step(self) -> Bool {

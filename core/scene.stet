@@ -1,7 +1,8 @@
 // What to draw. Positions are where things belong now, and the caller animates toward them.
 import ./arrangement { Area, Arrangement, Folder, Item, Place, Slot, as_folder }
-import ./drag { Drag, View }
+import ./drag { Drag }
 import ./layout { Layout, Rect, rect_of }
+import ./view { View }
 
 pub data Tile { item: Item, place: Place, rect: Rect }
 
