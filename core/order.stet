@@ -41,7 +41,7 @@ spec fn remnant(name: Text, icons: [Icon]) -> [Remnant] {
   }
 }
 
-// The rest of this file is lemmas, for the proofs in moves.stet and drag.stet.
+// The rest of this file is lemmas, for the proofs in moves.stet, draft.stet and drag/landing.stet.
 
 pub proof fn around_item(items: [Item], at: Int, held: Item) {
   require 0 <= at < items.size
@@ -132,6 +132,7 @@ pub proof fn item_inserted(after: [Item], before: [Item], at: Int, held: Item) {
   nothing_is_left_of(held)
 }
 
+// An empty page makes no difference to the rest.
 pub proof fn empty_page(pages: [List<Item>], at: Int, held: Item) {
   require 0 <= at < pages.size and pages[at].is_empty()
   claim rest_on_pages(pages.without(at), held) == rest_on_pages(pages, held)
