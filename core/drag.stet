@@ -127,15 +127,20 @@ pub fn Drag.move_to(edit self, point: Point, time: Duration) {
   if point == @gesture.trail.point { return }
 
   // An open folder hides the slots and edges behind it.
-  if @view.open_folder is not none and @gesture.is_tremor(point, @layout) {
-    _ = @gesture.move_to(point, :outside, @layout)
-  } else if @view.open_folder is not none and @layout.folder.index_at(point) is some(index) {
+  if @position_in_open_folder(point) is some(index) {
     _ = @gesture.move_to(point, :outside, @layout)
     @draft.move_gap_in_folder(index)
   } else {
     @close_folder()
     @move_over_page(point)
   }
+}
+
+// A tremor keeps the icon's own position, so it neither reorders the folder nor leaves it.
+fn Drag.position_in_open_folder(self, point: Point) -> Size? {
+  if @view.open_folder is none { return none }
+  if @gesture.is_tremor(point, @layout) { return @draft.origin.in_folder }
+  @layout.folder.index_at(point)
 }
 
 fn Drag.close_folder(edit self) {

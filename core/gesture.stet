@@ -19,9 +19,10 @@ pub data Timing {
 pub type Gesture {
   pub readonly timing: Timing,
   pub readonly grabbed_at: Point,
-  // Whether the pointer has ever been more than a tremor from there. No wait counts until it has.
+  // Whether the pointer has ever been more than a tremor from there.
   pub readonly has_set_off: Bool = false,
   pub readonly trail: Trail,
+  // What the pointer is over, even in a tremor. Only act on `active_zone`.
   pub readonly zone: Zone = :outside,
   pub readonly now: Duration,
   // When the wait for a folder began.
@@ -131,22 +132,26 @@ pub fn Gesture.is_tremor(self, point: Point, layout: Layout) -> Bool {
   i128(squared_distance(point, @grabbed_at)) * 4 <= i128(layout.edge_width) * layout.edge_width
 }
 
+// The zone that pauses, pushes, page turns and drops go by. A tremor counts as being over nothing,
+// so it does none of them.
+pub fn Gesture.active_zone(self) -> Zone {
+  if @has_set_off { @zone } else { :outside }
+}
+
 // The slot over whose center the pointer has paused for long enough to make a folder.
 pub fn Gesture.paused_center(self) -> Slot? {
-  if not @has_set_off { return none }
-  if @zone is :center(slot) and @now - @group_since >= @timing.group_delay { slot } else { none }
+  :center(slot) = @active_zone() else return none
+  if @now - @group_since >= @timing.group_delay { slot } else { none }
 }
 
 // The slot over which the pointer has paused for long enough to push its item.
 pub fn Gesture.paused_slot(self) -> Slot? {
-  if not @has_set_off { return none }
-  if @now - @push_since >= @timing.push_delay { @zone.slot() } else { none }
+  if @now - @push_since >= @timing.push_delay { @active_zone().slot() } else { none }
 }
 
 // Returns how many page turns have come due since the last call. Turns to the left are negative.
 pub fn Gesture.take_turns(edit self) -> Int {
-  :edge(side) = @zone else return 0
-  if not @has_set_off { return 0 }
+  :edge(side) = @active_zone() else return 0
   turns = (@now - @turn_since) / @timing.turn_delay
   @turn_since += @timing.turn_delay * turns
   match side {

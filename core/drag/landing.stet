@@ -90,7 +90,6 @@ fn Drag.settle(edit self) -> Outcome {
       and (result is :made_folder) == (target is :icon(_))
   }
 
-  if not @gesture.has_set_off { return :returned }
   if @offer() is some(offer) {
     prove if @is_in_step() {
       @gesture.zone is :center(slot)
@@ -108,7 +107,7 @@ fn Drag.settle(edit self) -> Outcome {
   }
 
   area: Area = :page(@view.page)
-  match @gesture.zone {
+  match @gesture.active_zone() {
     :center(slot) | :rim(slot) => @draft.push_aside(slot)
     :edge(_) => if not @has_turned {
       @draft.push_aside(Slot { area, index: nearest_index(@layout.page, @gesture.trail.point) })

@@ -9,8 +9,8 @@ fn Drag.move_over_page(edit self, point: Point) {
   zone = zone_at(@layout, point, @view.page)
   if zone != @gesture.zone { @has_turned = false }
   exited = @gesture.move_to(point, zone, @layout)
-  if not @gesture.has_set_off { return }
-  area: Area? = match zone {
+  active = @gesture.active_zone()
+  area: Area? = match active {
     :center(slot) | :rim(slot) => slot.area
     :edge(_) => :page(@view.page)
     :outside => none
@@ -20,7 +20,7 @@ fn Drag.move_over_page(edit self, point: Point) {
   if exited is some(slot) and slot.area == area { @make_way(slot) }
 
   // An item only stands its ground if a pause over it could make a folder.
-  if zone.slot() is some(slot) and @draft.offer_at(slot) is none { @make_way(slot) }
+  if active.slot() is some(slot) and @draft.offer_at(slot) is none { @make_way(slot) }
 }
 
 // A movement only pushes along the gap's row. Taking the gap to another row would shift all that
