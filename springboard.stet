@@ -244,10 +244,10 @@ pub fn Board.drop(edit self, point: Point, time: Duration) -> Drop? {
   }
 
   dropped = drag.finish()
-  arrangement = replace(edit @arrangement, dropped.arrangement)
+  previous = replace(edit @arrangement, dropped.arrangement)
   if dropped.outcome is not :returned {
     new_folder: Slot? = if dropped.outcome is :made_folder { dropped.place.slot } else { none }
-    @before_drop = Snapshot { arrangement, view: @view, new_folder }
+    @before_drop = Snapshot { arrangement: previous, view: @view, new_folder }
   }
 
   @view = drag.view
@@ -356,8 +356,7 @@ pub fn Board.rename(edit self, slot: Slot, name: Str) fails ChangeError {
   }
 
   change = changes.renamed(@arrangement, slot, name)
-  keeps_undo = @before_drop?.new_folder == slot
-  take_in(change, edit @arrangement, edit @view, edit @drag, edit @before_drop, keeps_undo)
+  take_in(change, edit @arrangement, edit @view, edit @drag, edit @before_drop)
 }
 
 // The arrangement, and the view that a cancel goes back to, owe nothing to any drag.
@@ -365,22 +364,28 @@ spec fn Board.has_taken(self, change: Change, before: Board) -> Bool {
   @arrangement == change.after and @view == before.view.after(change, before.arrangement)
 }
 
+// Saves a change. It takes the Board's fields singly, since a function that's given a whole Board
+// has to keep its claims for any Change, and only the caller knows that this one suits its board.
 fn take_in(
   take change: Change,
   edit arrangement: Arrangement,
   edit view: View,
   edit drag: Drag?,
   edit before_drop: Snapshot?,
-  keeps_undo: Bool = false,
 ) {
-  // An undo would take the change back too, and so could lose an icon or bring back a removed one.
-  if before_drop is not none and not keeps_undo and change.after != arrangement {
+  if before_drop is some(snapshot) and not snapshot.outlasts(change, arrangement) {
     before_drop = none
   }
 
   view = view.after(change, arrangement)
   if drag is some(before) { drag = drags.carried_on(before, change) }
   arrangement = change.after
+}
+
+// An undo would take a change back too, and so could lose an icon or bring back a removed one.
+// That does no harm if the change only names the drop's new folder, or alters nothing.
+fn Snapshot.outlasts(self, change: Change, before: Arrangement) -> Bool {
+  (change.renamed is some(slot) and @new_folder == slot) or change.after == before
 }
 
 // Everything that's on the screen now.

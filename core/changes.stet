@@ -38,8 +38,13 @@ ChangeError is Shown {
   }
 }
 
-// The arrangement after a change, and whether each of the pages from before it is still there.
-pub type Change { pub readonly after: Arrangement, pub readonly kept_pages: List<Bool> }
+pub type Change {
+  pub readonly after: Arrangement,
+  // Whether each of the pages from before the change is still there.
+  pub readonly kept_pages: List<Bool>,
+  // If it's a rename, the folder's slot.
+  pub readonly renamed: Slot? = none,
+}
   claim @kept_pages.count(is_kept => is_kept) <= @after.pages.size
   claim @kept_pages.is_empty() or not @after.pages.is_empty()
 
@@ -150,7 +155,7 @@ pub fn renamed(before: Arrangement, slot: Slot, name: Str) -> Change fails Chang
   folder = folder_in(before, slot)
   var after = before
   items_to_edit(edit after, slot.area)[slot.index] = :folder(Folder { ..folder, name })
-  Change { after, kept_pages: List.filled(before.pages.size, true) }
+  Change { after, kept_pages: List.filled(before.pages.size, true), renamed: slot }
 }
 
 // The number that a page has now. If it was removed, that's the next one's, or else the last one's.
