@@ -1,5 +1,6 @@
 import ./layout { zone_at }
-import ./notation { on_page, phone }
+import ./notation { on_page }
+import ./sample_layouts { phone }
 
 // Its center is at (150, 50), and runs from x = 120 to 180.
 const second = on_page(0, 1).slot

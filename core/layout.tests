@@ -1,4 +1,5 @@
-import ./notation { in_dock, on_page, phone }
+import ./notation { in_dock, on_page }
+import ./sample_layouts { phone }
 
 expect phone.capacity() == Capacity { page: 6, dock: 2, folder: 4 }
 expect Layout { ..phone, dock: none }.capacity().dock == 0

@@ -1,7 +1,6 @@
 // A short way to write an arrangement in a test. In "a b+c | d / e", the first page has the icon a
 // and a folder of b and c, the second page has d, and the dock has e. "Work:b+c" names the folder.
 import ./arrangement { Arrangement, Folder, Item, Place, Slot }
-import ./layout { Grid, Layout }
 
 pub fn arranged(text: Str) -> Arrangement {
   (pages, dock) = text.cut('/')
@@ -28,12 +27,4 @@ pub fn on_page(number: Size, index: Size, in_folder: Size? = none) -> Place {
 
 pub fn in_dock(index: Size, in_folder: Size? = none) -> Place {
   Place { slot: Slot { area: :dock, index }, in_folder }
-}
-
-// Slots are 100 by 100. The page has two rows of three from (0, 0), the dock has two from (0, 300),
-// and an open folder has two rows of two from (50, 0).
-pub const phone = Layout {
-  page: Grid { columns: 3, rows: 2, slot_width: 100, slot_height: 100 },
-  dock: Grid { top: 300, columns: 2, slot_width: 100, slot_height: 100 },
-  folder: Grid { left: 50, columns: 2, rows: 2, slot_width: 100, slot_height: 100 },
 }

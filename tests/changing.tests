@@ -1,7 +1,7 @@
 // Adding, removing and renaming between drags.
 import springboard { Point }
 import ../core/notation { arranged, in_dock, listed, on_page }
-import ./launcher { board_of }
+import ./finger { board_of }
 
 test "added icons go where there's room, or in from a slot" {
   var board = board_of("a b c d | e f g | h")

@@ -1,10 +1,8 @@
 // What a change in the middle of a drag does to the held item, the gap and the page.
-import springboard { Board, Point, Rect }
+import springboard { Board, Point }
 import ../core/notation { arranged, listed, on_page }
-import ./finger { drawn }
-import ./launcher { grabbed, strip }
-
-fn tile_at(left: Int, top: Int) -> Rect { Rect { left, top, width: 90, height: 100 } }
+import ../core/sample_layouts { strip, tile_at }
+import ./finger { drawn, grabbed }
 
 // Picks up the first icon in the dock, and turns pages at the right edge.
 fn turned(text: Str, turns: Int) -> Board {
@@ -25,20 +23,25 @@ test "a gap keeps its slot, and spills are worked out afresh" {
   var board = grabbed("a b c d | e f / z", Point(45, 690), strip)
   board.move_to(Point(100, 50), 100ms)
   board.tick(300ms)
-  expect board.scene().held?.gap == tile_at(90, 0) and drawn(board) == arranged("a b c | d e f")
+  expect board.scene().held?.gap == tile_at(strip, 90, 0)
+    and drawn(board) == arranged("a b c | d e f")
   board.remove(["a"])
-  expect board.scene().held?.gap == tile_at(90, 0) and drawn(board) == arranged("b c d | e f")
+  expect board.scene().held?.gap == tile_at(strip, 90, 0)
+    and drawn(board) == arranged("b c d | e f")
   expect board.drop(Point(100, 50), 400ms)?.arrangement == arranged("b z c d | e f")
 }
 
 test "a gap follows the last item if there are now too few, and goes back if its page is removed" {
-  (icons, gap) =
-    each(("a b", tile_at(90, 0)), ("a b c", tile_at(0, 640)), ("a b c d", tile_at(0, 0)))
+  (icons, gap) = each(
+    ("a b", tile_at(strip, 90, 0)),
+    ("a b c", tile_at(strip, 0, 640)),
+    ("a b c d", tile_at(strip, 0, 0)),
+  )
 
   var board = grabbed("a b c | d / z", Point(45, 690), strip)
   board.move_to(Point(315, 50), 100ms)
   board.tick(300ms)
-  expect board.scene().held?.gap == tile_at(270, 0)
+  expect board.scene().held?.gap == tile_at(strip, 270, 0)
   board.remove(listed(icons))
   expect board.scene().held?.gap == gap
 }
@@ -47,7 +50,7 @@ test "a gap at the origin moves with it, and the held item is drawn where it was
   var board = grabbed("a b c d | e", Point(315, 50), strip)
   board.add(["p"], :slot(on_page(0, 0).slot))
   expect board.arrangement == arranged("p a b c | d e") and board.page() == 0
-  expect board.scene().held?.gap is none and board.scene().held?.rect == tile_at(270, 0)
+  expect board.scene().held?.gap is none and board.scene().held?.rect == tile_at(strip, 270, 0)
   board.move_to(Point(135, 50), 100ms)
   expect board.drop(Point(135, 50), 200ms)?.arrangement == arranged("p d a b | c e")
 }
@@ -72,7 +75,7 @@ test "an icon whose folder dissolves now comes from the folder's slot" {
   board.remove(["y"])
   scene = board.scene()
   expect scene.open_folder is none and scene.held?.item == :icon("x")
-  expect scene.held?.gap == tile_at(90, 0)
+  expect scene.held?.gap == tile_at(strip, 90, 0)
   board.cancel()
   expect board.arrangement == arranged("a x b") and board.scene().open_folder is none
 }
@@ -81,9 +84,9 @@ test "a gap in an open folder keeps its position, or follows the last icon" {
   var board = grabbed_in_folder("a Work:x+y+w")
   board.move_to(Point(270, 200), 100ms)
   board.remove(["a"])
-  expect board.scene().held?.gap == tile_at(225, 150)
+  expect board.scene().held?.gap == tile_at(strip, 225, 150)
   board.remove(["y"])
-  expect board.scene().held?.gap == tile_at(135, 150)
+  expect board.scene().held?.gap == tile_at(strip, 135, 150)
   expect board.drop(Point(270, 200), 200ms)?.arrangement == arranged("Work:w+x")
 }
 
@@ -91,7 +94,7 @@ test "a full dock keeps the gap of its own item" {
   var board = grabbed("a / y z", Point(45, 690), strip)
   board.move_to(Point(175, 690), 100ms)
   board.add(["p"])
-  expect board.scene().held?.gap == tile_at(90, 640)
+  expect board.scene().held?.gap == tile_at(strip, 90, 640)
 }
 
 test "an add can fill the new page, but can't name it" {
@@ -133,5 +136,5 @@ test "a long list goes in and out during a drag" {
   expect board.arrangement.get(on_page(12_500, 0).slot) == :icon("a")
   expect board.arrangement.pages.size == 25_001
   board.remove(icons)
-  expect board.arrangement == arranged("a / z") and board.scene().held?.gap == tile_at(0, 0)
+  expect board.arrangement == arranged("a / z") and board.scene().held?.gap == tile_at(strip, 0, 0)
 }

@@ -1,8 +1,8 @@
 // Which waits go on through a change, and which start again.
 import springboard { Board, Point }
 import ../core/notation { arranged, in_dock, listed, on_page }
-import ./finger { center, holding_from_folder }
-import ./launcher { grabbed, strip }
+import ../core/sample_layouts { center, strip }
+import ./finger { grabbed, holding_from_folder }
 
 const second_center = Point(135, 50)
 

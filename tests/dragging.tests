@@ -1,6 +1,7 @@
 import springboard { Arrangement, Board, Drop, Outcome, Point, Timing }
-import ../core/notation { arranged, in_dock, on_page, phone }
-import ./finger { center, dock_center, holding, nowhere, rim }
+import ../core/notation { arranged, in_dock, on_page }
+import ../core/sample_layouts { center, dock_center, nowhere, phone, rim }
+import ./finger { holding }
 
 test "a pause over a center makes a folder, and anything shorter inserts" {
   (pause, expected) = each(

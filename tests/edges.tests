@@ -2,9 +2,9 @@
 import random
 import springboard { Board, Point }
 import ../core/notation { arranged, on_page }
+import ../core/sample_layouts { dock_center, rim }
 import ./chance { any_layout, any_timing, crowded, next_delay, next_point, to_grab }
-import ./finger { dock_center, holding, rim }
-import ./launcher { grabbed }
+import ./finger { grabbed, holding }
 import ./model { items_in, without }
 import ./model_pointer { Spot, nearest_slot, spot_at }
 

@@ -1,19 +1,9 @@
 // Drives a board as a finger would, in the layout of core/notation.tests.
-import springboard { Arrangement, Board, Drop, Point }
-import ../core/notation { arranged, on_page, phone }
+import springboard { Arrangement, Board, Drop, Layout, Point }
+import ../core/notation { arranged, on_page }
+import ../core/sample_layouts { folder_center, launcher, phone, strip }
 
 pub data Finger { board: Board, point: Point = Point(0, 0), now: Duration = 0s }
-
-pub const nowhere = Point(150, 250)
-pub const left_edge = Point(0, 50)
-pub const right_edge = Point(299, 50)
-
-pub fn center(index: Size) -> Point { phone.page.slot_center(index) }
-pub fn folder_center(index: Size) -> Point { phone.folder.slot_center(index) }
-pub fn dock_center(index: Size) -> Point { Point(50 + 100 * index, 350) }
-
-// Just inside the top of a slot.
-pub fn rim(index: Size) -> Point { Point(center(index).x, center(index).y - 45) }
 
 pub fn Finger.new(text: Str) -> Finger { Finger { board: Board(phone, arranged(text)) } }
 
@@ -66,4 +56,17 @@ pub fn drawn(board: Board) -> Arrangement {
     pages: List.filled_by(scene.page_count, page => board.page_tiles(page).map(tile => tile.item)),
     dock: scene.dock.map(tile => tile.item),
   }
+}
+
+// The grab is at time 0.
+pub fn grabbed(text: Str, point: Point, layout: Layout = launcher) -> Board {
+  var board = Board(layout, arranged(text))
+  expect board.grab(point, 0s)
+  board
+}
+
+pub fn board_of(text: Str) -> Board { Board(strip, arranged(text)) }
+
+pub fn has_gap_at(board: Board, index: Size) -> Bool {
+  board.scene().held?.gap == board.layout.page.slot_rect(index)
 }

@@ -1,8 +1,7 @@
 import springboard { Point }
 import ../core/notation { arranged, in_dock, on_page }
-import ./finger {
-  Finger, center, dock_center, folder_center, holding_from_folder, nowhere, right_edge,
-}
+import ../core/sample_layouts { center, dock_center, folder_center, nowhere, right_edge }
+import ./finger { Finger, holding_from_folder }
 
 test "only a folder opens, and it then hides what's behind it" {
   var board = Finger("a | b c+d / e").board

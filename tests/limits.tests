@@ -1,7 +1,8 @@
 // The limits that README.md warns of, and other corners of the settings.
 import springboard { Board, Layout, Point }
 import ../core/notation { arranged, in_dock }
-import ./launcher { grabbed, has_gap_at, launcher }
+import ../core/sample_layouts { launcher }
+import ./finger { grabbed, has_gap_at }
 
 test "an icon that was passed slides into the old slot, where a pause groups with it" {
   (time, after) = each((799ms, "a b c"), (800ms, "b+a c"))

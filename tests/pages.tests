@@ -1,6 +1,7 @@
 import springboard { Drop }
 import ../core/notation { arranged, on_page }
-import ./finger { Finger, center, dock_center, holding, left_edge, nowhere, right_edge, rim }
+import ../core/sample_layouts { center, dock_center, left_edge, nowhere, right_edge, rim }
+import ./finger { Finger, holding }
 
 test "pages turn one at a time at an edge, from the first to an empty one at the end" {
   var finger = holding(each("x a | b | c", "x a | b | c |"), center(0))

@@ -2,9 +2,9 @@
 import random
 import springboard { Area, Board, Item, Layout, Point, Tile }
 import ../core/notation { arranged, on_page }
+import ../core/sample_layouts { launcher, strip }
 import ./chance { any_layout, any_request, any_timing, crowded, next_delay, next_point, to_grab }
-import ./finger { Finger }
-import ./launcher { grabbed, has_gap_at, launcher, strip }
+import ./finger { Finger, grabbed, has_gap_at }
 import ./model { icons_in }
 import ./model_pointer { middle, rects, slot_of, spot_at }
 import ./random_changes { check_change }

@@ -1,11 +1,9 @@
-import springboard { Folder, FolderPreview, Held, Point, Rect, Tile }
+import springboard { Folder, FolderPreview, Held, Point, Tile }
 import ../core/notation { arranged, in_dock, on_page }
-import ./finger {
-  Finger, center, dock_center, drawn, folder_center, holding, holding_from_folder, nowhere,
-  right_edge, rim,
+import ../core/sample_layouts {
+  center, dock_center, folder_center, nowhere, phone, right_edge, rim, tile_at,
 }
-
-fn square(left: Int, top: Int) -> Rect { Rect { left, top, width: 100, height: 100 } }
+import ./finger { Finger, drawn, holding, holding_from_folder }
 
 fn filled_slots(finger: Finger) -> List<Int> {
   finger.board.scene().tiles.map(tile => Int(tile.place.slot.index))
@@ -16,9 +14,13 @@ test "tiles run along each row, and the dock stays as pages change" {
   expect board.show_page(1)
   scene = board.scene()
   expect scene.page == 1 and scene.page_count == 2 and scene.held is none
-  expect scene.tiles.map(tile => tile.rect)
-    == [square(0, 0), square(100, 0), square(200, 0), square(0, 100)]
-  expect scene.dock == [Tile { item: :icon("f"), place: in_dock(0), rect: square(0, 300) }]
+  expect scene.tiles.map(tile => tile.rect) == [
+    tile_at(phone, 0, 0),
+    tile_at(phone, 100, 0),
+    tile_at(phone, 200, 0),
+    tile_at(phone, 0, 100),
+  ]
+  expect scene.dock == [Tile { item: :icon("f"), place: in_dock(0), rect: tile_at(phone, 0, 300) }]
   expect board.page_tiles(2).is_empty()
 }
 
@@ -26,7 +28,7 @@ test "the held icon follows the pointer without jumping, and leaves a gap" {
   var finger = holding("x a", Point(20, 90))
   finger.jump(Point(25, 250))
   expect finger.board.scene().held
-    == Held { item: :icon("x"), rect: square(5, 160), gap: square(0, 0) }
+    == Held { item: :icon("x"), rect: tile_at(phone, 5, 160), gap: tile_at(phone, 0, 0) }
   expect filled_slots(finger) == [1]
 }
 
@@ -52,7 +54,7 @@ test "a folder preview appears over the icon without moving anything, and goes w
   finger.slide(center(1))
   finger.wait(500ms)
   expect finger.board.scene().folder_preview
-    == FolderPreview { folder: Folder { icons: ["a", "x"] }, rect: square(100, 0) }
+    == FolderPreview { folder: Folder { icons: ["a", "x"] }, rect: tile_at(phone, 100, 0) }
   expect filled_slots(finger) == [1, 2]
   finger.slide(center(4))
   expect finger.board.scene().folder_preview is none
@@ -76,16 +78,17 @@ test "the spare page is counted while it's showing, and has no gap until the poi
   finger.slide(center(4))
   expect finger.board.scene().held?.gap is none
   finger.wait(200ms)
-  expect finger.board.scene().held?.gap == square(0, 0)
+  expect finger.board.scene().held?.gap == tile_at(phone, 0, 0)
 }
 
 test "a folder is drawn dissolved as soon as its other icon is out" {
   var finger = holding_from_folder("Work:x+a b")
   finger.slide(folder_center(1))
   scene = finger.board.scene()
-  expect scene.open_folder?.name == "Work" and scene.held?.gap == square(150, 0)
+  expect scene.open_folder?.name == "Work" and scene.held?.gap == tile_at(phone, 150, 0)
   expect scene.open_folder is some(open)
-    and open.tiles == [Tile { item: :icon("a"), place: on_page(0, 0, 0), rect: square(50, 0) }]
+    and open.tiles
+      == [Tile { item: :icon("a"), place: on_page(0, 0, 0), rect: tile_at(phone, 50, 0) }]
   finger.slide(nowhere)
   expect finger.board.scene().open_folder is none and drawn(finger.board) == arranged("a b")
 }

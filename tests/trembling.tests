@@ -2,8 +2,9 @@
 import random
 import springboard { Board, Point, Tile }
 import ../core/notation { arranged, on_page }
+import ../core/sample_layouts { launcher }
 import ./chance { any_layout, any_request, any_timing, crowded, next_delay, to_grab, trembled }
-import ./launcher { grabbed, has_gap_at, launcher }
+import ./finger { grabbed, has_gap_at }
 import ./random_changes { check_change, screen_of }
 
 // The pointer hasn't moved, and c has slid under it.

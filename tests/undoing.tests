@@ -1,7 +1,7 @@
 // Taking back the last drop.
 import springboard { Board, Outcome, Point }
 import ../core/notation { arranged, on_page }
-import ./launcher { board_of, grabbed }
+import ./finger { board_of, grabbed }
 import ./model_changes { Request }
 import ./random_changes { check_change }
 

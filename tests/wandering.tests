@@ -2,7 +2,8 @@
 // which are compared with the model after every event.
 import random { Rng }
 import springboard { Arrangement, Board, Drop, Item, Layout, Outcome, Point, Slot, Timing }
-import ../core/notation { in_dock, on_page, phone }
+import ../core/notation { in_dock, on_page }
+import ../core/sample_layouts { phone }
 import ./chance { any_layout, any_request, any_timing, crowded, next_delay, next_point, to_grab }
 import ./finger { drawn }
 import ./model { all_icons, all_items, icons_in, items_in, without }
