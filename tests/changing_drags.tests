@@ -2,7 +2,8 @@
 import springboard { Board, Point }
 import ../core/notation { arranged, listed, on_page }
 import ../core/sample_layouts { strip, tile_at }
-import ./finger { drawn, grabbed }
+import ./checks { drawn }
+import ./finger { grabbed }
 
 // Picks up the first icon in the dock, and turns pages at the right edge.
 fn turned(text: Str, turns: Int) -> Board {

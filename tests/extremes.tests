@@ -1,8 +1,8 @@
 // Calls in any order, with any times and points, on layouts that no phone would have.
 import springboard { Board, Destination, Grid, Layout, Percent, Point, Slot, Timing }
 import ../core/notation { arranged }
+import ./checks { check_change }
 import ./model { all_icons }
-import ./random_changes { check_change }
 
 type Few = Int where 1 <= it <= 3
 type Near = Int where -1 <= it <= 4

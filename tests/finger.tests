@@ -1,5 +1,5 @@
 // Drives a board as a finger would, in the layout of core/notation.tests.
-import springboard { Arrangement, Board, Drop, Layout, Point }
+import springboard { Board, Drop, Layout, Point }
 import ../core/notation { arranged, on_page }
 import ../core/sample_layouts { folder_center, launcher, phone, strip }
 
@@ -49,15 +49,6 @@ pub fn Finger.wait(edit self, duration: Duration) {
 
 pub fn Finger.drop(edit self) -> Drop { @board.drop(@point, @now) else panic("nothing is held") }
 
-// What's drawn on every page and in the dock, which leaves out the held item.
-pub fn drawn(board: Board) -> Arrangement {
-  scene = board.scene()
-  Arrangement {
-    pages: List.filled_by(scene.page_count, page => board.page_tiles(page).map(tile => tile.item)),
-    dock: scene.dock.map(tile => tile.item),
-  }
-}
-
 // The grab is at time 0.
 pub fn grabbed(text: Str, point: Point, layout: Layout = launcher) -> Board {
   var board = Board(layout, arranged(text))
@@ -66,7 +57,3 @@ pub fn grabbed(text: Str, point: Point, layout: Layout = launcher) -> Board {
 }
 
 pub fn board_of(text: Str) -> Board { Board(strip, arranged(text)) }
-
-pub fn has_gap_at(board: Board, index: Size) -> Bool {
-  board.scene().held?.gap == board.layout.page.slot_rect(index)
-}

@@ -2,7 +2,8 @@
 import springboard { Board, Layout, Point }
 import ../core/notation { arranged, in_dock }
 import ../core/sample_layouts { launcher }
-import ./finger { grabbed, has_gap_at }
+import ./checks { has_gap_at }
+import ./finger { grabbed }
 
 test "an icon that was passed slides into the old slot, where a pause groups with it" {
   (time, after) = each((799ms, "a b c"), (800ms, "b+a c"))

@@ -4,10 +4,10 @@ import springboard { Area, Board, Item, Layout, Point, Tile }
 import ../core/notation { arranged, on_page }
 import ../core/sample_layouts { launcher, strip }
 import ./chance { any_layout, any_request, any_timing, crowded, next_delay, next_point, to_grab }
-import ./finger { Finger, grabbed, has_gap_at }
+import ./checks { check_change, has_gap_at }
+import ./finger { Finger, grabbed }
 import ./model { icons_in }
 import ./model_pointer { middle, rects, slot_of, spot_at }
-import ./random_changes { check_change }
 
 test "backing away from a preview returns the icon" {
   var board = grabbed("a b c", Point(45, 50))

@@ -4,7 +4,8 @@ import springboard { Board, Place, Point, Tile, Timing }
 import ../core/notation { arranged, on_page }
 import ../core/sample_layouts { launcher }
 import ./chance { any_layout, any_timing, crowded, next_delay, next_point, to_grab }
-import ./finger { Finger, drawn, grabbed, has_gap_at }
+import ./checks { drawn, has_gap_at }
+import ./finger { Finger, grabbed }
 import ./model_pointer { middle, rect_at }
 
 test "an icon in another row waits for a drag that crosses its neighbor, or an empty slot" {

@@ -3,7 +3,8 @@ import ../core/notation { arranged, in_dock, on_page }
 import ../core/sample_layouts {
   center, dock_center, folder_center, nowhere, phone, right_edge, rim, tile_at,
 }
-import ./finger { Finger, drawn, holding, holding_from_folder }
+import ./checks { drawn }
+import ./finger { Finger, holding, holding_from_folder }
 
 fn filled_slots(finger: Finger) -> List<Int> {
   finger.board.scene().tiles.map(tile => Int(tile.place.slot.index))

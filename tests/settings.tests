@@ -2,7 +2,8 @@
 // tries both sides of a boundary, so it fails if a setting is ignored or mistaken for another.
 import springboard { Board, Grid, Held, Layout, Point, Rect, Timing }
 import ../core/notation { arranged, in_dock, on_page }
-import ./finger { Finger, drawn }
+import ./checks { drawn }
+import ./finger { Finger }
 
 // The page runs from (200, 70) to (680, 230). Its slots are wide, and the dock's are tall.
 const tablet = Layout {

@@ -4,8 +4,8 @@ import springboard { Board, Point, Tile }
 import ../core/notation { arranged, on_page }
 import ../core/sample_layouts { launcher }
 import ./chance { any_layout, any_request, any_timing, crowded, next_delay, to_grab, trembled }
-import ./finger { grabbed, has_gap_at }
-import ./random_changes { check_change, screen_of }
+import ./checks { check_change, has_gap_at, screen_of }
+import ./finger { grabbed }
 
 // The pointer hasn't moved, and c has slid under it.
 fn over_a_neighbor() -> Board {

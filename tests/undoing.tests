@@ -1,9 +1,9 @@
 // Taking back the last drop.
 import springboard { Board, Outcome, Point }
 import ../core/notation { arranged, on_page }
+import ./checks { check_change }
 import ./finger { board_of, grabbed }
 import ./model_changes { Request }
-import ./random_changes { check_change }
 
 // Grabs at time 0, and drops at 100 ms.
 fn drag(edit board: Board, from: Point, to: Point) -> Outcome? {

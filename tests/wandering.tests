@@ -5,12 +5,11 @@ import springboard { Arrangement, Board, Drop, Item, Layout, Outcome, Point, Slo
 import ../core/notation { in_dock, on_page }
 import ../core/sample_layouts { phone }
 import ./chance { any_layout, any_request, any_timing, crowded, next_delay, next_point, to_grab }
-import ./finger { drawn }
+import ./checks { check_change, drawn, screen_of }
 import ./model { all_icons, all_items, icons_in, items_in, without }
 import ./model_changes { Request }
 import ./model_drag { ModelDrag, Screen }
 import ./model_pointer { area_rects, rects }
-import ./random_changes { check_change, screen_of }
 
 // The model's answer to what an undo would show, and the icons of any folder that the drop made.
 data Undoable { screen: Screen, new_folder: List<Text>? }
