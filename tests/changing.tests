@@ -1,24 +1,24 @@
 // Adding, removing and renaming between drags.
-import springboard { Point }
+import springboard { Board, Point }
 import ../core/notation { arranged, in_dock, listed, on_page }
-import ./finger { board_of }
+import ../core/sample_layouts { strip }
 
 test "added icons go where there's room, or in from a slot" {
-  var board = board_of("a b c d | e f g | h")
+  var board = Board(strip, arranged("a b c d | e f g | h"))
   board.add(["p", "q"])
   expect board.arrangement == arranged("a b c d | e f g p | h q")
 
-  board = board_of("a b c d | e f g | h")
+  board = Board(strip, arranged("a b c d | e f g | h"))
   board.add(["p", "q", "r"], :slot(on_page(0, 1).slot))
   expect board.arrangement == arranged("a p q r | b c d e | f g h")
 
-  board = board_of("a b c d")
+  board = Board(strip, arranged("a b c d"))
   board.add(["p"])
   expect board.arrangement == arranged("a b c d | p")
 }
 
 test "a refused change alters nothing" {
-  var board = board_of("a Work:x+y / z")
+  var board = Board(strip, arranged("a Work:x+y / z"))
   (work, scene) = (on_page(0, 1).slot, board.scene())
   expect board.add(["p", "x"]) fails :already_there("x")
   expect board.add(["p", "p"]) fails :listed_twice("p")
@@ -35,7 +35,7 @@ test "a refused change alters nothing" {
 }
 
 test "the same page stays showing, and a folder stays open until it dissolves" {
-  var board = board_of("a | b Work:x+y+w | c")
+  var board = Board(strip, arranged("a | b Work:x+y+w | c"))
   expect board.open_folder(on_page(1, 1).slot) and board.page() == 1
   board.remove(["a", "b", "w"])
   expect board.arrangement == arranged("Work:x+y | c") and board.page() == 0
@@ -50,14 +50,14 @@ test "the same page stays showing, and a folder stays open until it dissolves" {
 
 test "if the page that's showing is removed, the next shows, or else the last" {
   (icons, page) = each(("c", 2), ("a c d", 1), ("c d e", 1), ("a b c d e", 0))
-  var board = board_of("a | b | c | d | e")
+  var board = Board(strip, arranged("a | b | c | d | e"))
   expect board.show_page(2)
   board.remove(listed(icons))
   expect board.page() == page
 }
 
 test "an open folder that spills stays open, and the page doesn't turn" {
-  var board = board_of("a b Play:v+w Work:x+y")
+  var board = Board(strip, arranged("a b Play:v+w Work:x+y"))
   expect board.open_folder(on_page(0, 3).slot)
   board.add(["p"], :slot(on_page(0, 0).slot))
   expect board.page() == 0 and board.scene().open_folder?.name == "Work"
@@ -65,7 +65,7 @@ test "an open folder that spills stays open, and the page doesn't turn" {
 }
 
 test "an open folder that goes doesn't leave the next one open" {
-  var board = board_of("Work:x+y Play:v+w")
+  var board = Board(strip, arranged("Work:x+y Play:v+w"))
   expect board.open_folder(on_page(0, 0).slot)
   board.remove(["x", "y"])
   expect board.scene().open_folder is none

@@ -3,25 +3,18 @@ import springboard { Board, Point }
 import ../core/notation { arranged, listed, on_page }
 import ../core/sample_layouts { strip, tile_at }
 import ./checks { drawn }
-import ./finger { grabbed }
+import ./finger { holding, holding_from_folder }
 
 // Picks up the first icon in the dock, and turns pages at the right edge.
 fn turned(text: Str, turns: Int) -> Board {
-  var board = grabbed(text, Point(45, 690), strip)
+  var board = holding(strip, text, Point(45, 690)).board
   board.move_to(Point(355, 50), 0ms)
   board.tick(600ms * turns)
   board
 }
 
-// Opens the page's second item, and picks up its first icon.
-fn grabbed_in_folder(text: Str) -> Board {
-  var board = Board(strip, arranged(text))
-  expect board.open_folder(on_page(0, 1).slot) and board.grab(Point(90, 200), 0s)
-  board
-}
-
 test "a gap keeps its slot, and spills are worked out afresh" {
-  var board = grabbed("a b c d | e f / z", Point(45, 690), strip)
+  var board = holding(strip, "a b c d | e f / z", Point(45, 690)).board
   board.move_to(Point(100, 50), 100ms)
   board.tick(300ms)
   expect board.scene().held?.gap == tile_at(strip, 90, 0)
@@ -39,7 +32,7 @@ test "a gap follows the last item if there are now too few, and goes back if its
     ("a b c d", tile_at(strip, 0, 0)),
   )
 
-  var board = grabbed("a b c | d / z", Point(45, 690), strip)
+  var board = holding(strip, "a b c | d / z", Point(45, 690)).board
   board.move_to(Point(315, 50), 100ms)
   board.tick(300ms)
   expect board.scene().held?.gap == tile_at(strip, 270, 0)
@@ -48,7 +41,7 @@ test "a gap follows the last item if there are now too few, and goes back if its
 }
 
 test "a gap at the origin moves with it, and the held item is drawn where it was" {
-  var board = grabbed("a b c d | e", Point(315, 50), strip)
+  var board = holding(strip, "a b c d | e", Point(315, 50)).board
   board.add(["p"], :slot(on_page(0, 0).slot))
   expect board.arrangement == arranged("p a b c | d e") and board.page() == 0
   expect board.scene().held?.gap is none and board.scene().held?.rect == tile_at(strip, 270, 0)
@@ -57,21 +50,21 @@ test "a gap at the origin moves with it, and the held item is drawn where it was
 }
 
 test "a held folder takes the change, and the drag ends when all of it is removed" {
-  var board = grabbed("a Work:x+y b", Point(135, 50), strip)
+  var board = holding(strip, "a Work:x+y b", Point(135, 50)).board
   board.remove(["x"])
   expect board.scene().held?.item == :icon("y")
   board.remove(["y"])
   expect not board.is_dragging() and board.drop(Point(45, 50), 100ms) is none
   expect board.arrangement == arranged("a b")
 
-  board = grabbed("a Work:x+y b", Point(135, 50), strip)
+  board = holding(strip, "a Work:x+y b", Point(135, 50)).board
   board.add(["p"], :folder(on_page(0, 1).slot))
   board.rename(on_page(0, 1).slot, "Play")
   expect board.drop(Point(315, 50), 100ms)?.arrangement == arranged("a b Play:x+y+p")
 }
 
 test "an icon whose folder dissolves now comes from the folder's slot" {
-  var board = grabbed_in_folder("a Work:x+y b")
+  var board = holding_from_folder(strip, "a Work:x+y b", index: 1).board
   board.move_to(each(Point(90, 200), Point(180, 200)), 100ms)
   board.remove(["y"])
   scene = board.scene()
@@ -82,7 +75,7 @@ test "an icon whose folder dissolves now comes from the folder's slot" {
 }
 
 test "a gap in an open folder keeps its position, or follows the last icon" {
-  var board = grabbed_in_folder("a Work:x+y+w")
+  var board = holding_from_folder(strip, "a Work:x+y+w", index: 1).board
   board.move_to(Point(270, 200), 100ms)
   board.remove(["a"])
   expect board.scene().held?.gap == tile_at(strip, 225, 150)
@@ -92,7 +85,7 @@ test "a gap in an open folder keeps its position, or follows the last icon" {
 }
 
 test "a full dock keeps the gap of its own item" {
-  var board = grabbed("a / y z", Point(45, 690), strip)
+  var board = holding(strip, "a / y z", Point(45, 690)).board
   board.move_to(Point(175, 690), 100ms)
   board.add(["p"])
   expect board.scene().held?.gap == tile_at(strip, 90, 640)
@@ -116,7 +109,7 @@ test "the new page stays showing as others are removed, and the right edge never
 }
 
 test "a drop at an edge goes last once a removal has brought another page there" {
-  var board = grabbed("a | b c / z", Point(45, 690), strip)
+  var board = holding(strip, "a | b c / z", Point(45, 690)).board
   board.move_to(Point(5, 50), 100ms)
   board.remove(["a"])
   expect board.drop(Point(5, 50), 200ms)?.arrangement == arranged("b c z")
@@ -131,7 +124,7 @@ test "removing the held icon goes back to the page from before the grab" {
 // At this size, anything quadratic would run past the test's time limit.
 test "a long list goes in and out during a drag" {
   icons = List.filled_by(100_000, number => "icon {number}")
-  var board = grabbed("a / z", Point(45, 50), strip)
+  var board = holding(strip, "a / z", Point(45, 50)).board
   board.add(icons[..50_000])
   board.add(icons[50_000..], :slot(on_page(0, 0).slot))
   expect board.arrangement.get(on_page(12_500, 0).slot) == :icon("a")

@@ -1,14 +1,14 @@
 // Which waits go on through a change, and which start again.
 import springboard { Board, Point }
 import ../core/notation { arranged, in_dock, listed, on_page }
-import ../core/sample_layouts { center, strip }
-import ./finger { grabbed, holding_from_folder }
+import ../core/sample_layouts { center, phone, strip }
+import ./finger { holding, holding_from_folder }
 
 const second_center = Point(135, 50)
 
 // Holds the first item over the center of the second, from 100 ms until 600 ms.
 fn paused(text: Str) -> Board {
-  var board = grabbed(text, Point(45, 50), strip)
+  var board = holding(strip, text, Point(45, 50)).board
   board.move_to(second_center, 100ms)
   board.tick(600ms)
   board
@@ -36,7 +36,7 @@ test "an icon that slides under the pointer needs a whole pause of its own" {
 
 test "a dock that fills up sends the gap back, and its new icon needs a whole pause" {
   (time, after) = each((799ms, "a b / z p"), (800ms, "b / z p+a"))
-  var board = grabbed("a b / z", Point(45, 50), strip)
+  var board = holding(strip, "a b / z", Point(45, 50)).board
   board.move_to(Point(135, 690), 100ms)
   board.tick(300ms)
   expect board.scene().held?.gap == strip.dock?.slot_rect(1)
@@ -55,7 +55,7 @@ test "a new name is enough to start the wait again, but the same name isn't" {
 }
 
 test "a folder that dissolves in the hand needs a whole pause before it's grouped" {
-  var board = grabbed("x+y / z w", Point(45, 50), strip)
+  var board = holding(strip, "x+y / z w", Point(45, 50)).board
   board.move_to(Point(45, 690), 100ms)
   board.tick(600ms)
   board.remove(["y"])
@@ -76,7 +76,7 @@ test "a preview stays when its page gets another number" {
 
 test "the wait for a push only starts again if its slot shows something else" {
   (icon, time) = each(("c", 300ms), ("a", 450ms))
-  var board = grabbed("a b c / z", Point(45, 690), strip)
+  var board = holding(strip, "a b c / z", Point(45, 690)).board
   board.move_to(Point(100, 50), 100ms)
   board.tick(250ms)
   board.remove([icon])
@@ -87,7 +87,7 @@ test "the wait for a push only starts again if its slot shows something else" {
 }
 
 test "the wait for a page turn goes on" {
-  var board = grabbed("a b c d | e", Point(45, 50), strip)
+  var board = holding(strip, "a b c d | e", Point(45, 50)).board
   board.move_to(Point(355, 50), 100ms)
   board.tick(600ms)
   board.remove(["d"])
@@ -97,7 +97,7 @@ test "the wait for a page turn goes on" {
 
 test "a pointer only acts on what slides under it once it sets off" {
   (time, after) = each((799ms, "p a b d | c e"), (800ms, "p a b c+d | e"))
-  var board = grabbed("a b c d | e", Point(315, 50), strip)
+  var board = holding(strip, "a b c d | e", Point(315, 50)).board
   board.tick(300ms)
   board.add(["p"], :slot(on_page(0, 0).slot))
   var still = copy board
@@ -108,7 +108,7 @@ test "a pointer only acts on what slides under it once it sets off" {
 
 test "the pause over an icon that was behind a folder starts when the folder closes" {
   (wait, after) = each((499ms, "b x c"), (500ms, "b+x c"))
-  var finger = holding_from_folder("x+a b c")
+  var finger = holding_from_folder(phone, "x+a b c")
   finger.slide(center(1))
   finger.wait(1s)
   finger.board.remove(["a"])

@@ -2,15 +2,15 @@
 import random
 import springboard { Board, Point }
 import ../core/notation { arranged, on_page }
-import ../core/sample_layouts { dock_center, rim }
+import ../core/sample_layouts { dock_center, launcher, phone, rim }
 import ./chance { any_layout, any_timing, crowded, next_delay, next_point, to_grab }
-import ./finger { grabbed, holding }
+import ./finger { holding }
 import ./model { items_in, without }
 import ./model_pointer { Spot, nearest_slot, spot_at }
 
 test "a drop left of the first icon goes first, however far out it is and however long it waits" {
   point = Point(each(5, -200), 50)
-  var board = grabbed("a b c d e f g h / z", Point(45, 690))
+  var board = holding(launcher, "a b c d e f g h / z", Point(45, 690)).board
   board.move_to(point, 100ms)
   expect board.drop(point, each(200ms, 1s))?.arrangement == arranged("z a b c d e f g h")
 }
@@ -18,14 +18,14 @@ test "a drop left of the first icon goes first, however far out it is and howeve
 test "a drop at an edge takes the nearest slot until the page turns, and then goes last" {
   (time, after) =
     each((699ms, "b c d a e f g h | p q r s t"), (700ms, "b c d e f g h | p q r s t a"))
-  var board = grabbed("a b c d e f g h | p q r s t", Point(45, 50))
+  var board = holding(launcher, "a b c d e f g h | p q r s t", Point(45, 50)).board
   board.move_to(Point(355, 50), 100ms)
   expect board.drop(Point(355, 50), time)?.arrangement == arranged(after)
 }
 
 test "a drop at an edge goes by the pointer's row and not the gap's, and spills a full page" {
   (point, after) = each((Point(-5, 150), "a b c x d e | f"), (Point(305, 100), "a b c d e x | f"))
-  var finger = holding("a b c d e f / x", dock_center(0))
+  var finger = holding(phone, "a b c d e f / x", dock_center(0))
   finger.jump(rim(1))
   finger.wait(1s)
   finger.jump(point)
@@ -35,7 +35,7 @@ test "a drop at an edge goes by the pointer's row and not the gap's, and spills 
 test "a turn counts for as long as the pointer stays at that edge, and no longer" {
   (by_way_of, after) =
     each((Point(500, 350), "b | p q r s t a"), (Point(340, 50), "b | p q r a s t"))
-  var board = grabbed("a b | p q r s t", Point(45, 50))
+  var board = holding(launcher, "a b | p q r s t", Point(45, 50)).board
   board.move_to(Point(355, 50), 100ms)
   board.move_to(by_way_of, 700ms)
   expect board.drop(Point(355, 50), 710ms)?.arrangement == arranged(after)
@@ -74,14 +74,14 @@ test "any drop at an edge that hasn't changed the page takes the nearest slot" (
 }
 
 test "an icon that's picked up inside an edge stays where it is, though the finger trembles" {
-  var board = grabbed("a b c d e f g h | p q r s t", Point(350, 50))
+  var board = holding(launcher, "a b c d e f g h | p q r s t", Point(350, 50)).board
   board.move_to(Point(351, 50), 20ms)
   expect board.drop(Point(351, 50), 700ms)?.outcome == :returned
   expect board.arrangement == arranged("a b c d e f g h | p q r s t") and board.page() == 0
 }
 
 test "the wait for a turn starts once the pointer is more than half the edge width from the grab" {
-  var board = grabbed("a b c d e f g h | p q r s t", Point(350, 50))
+  var board = holding(launcher, "a b c d e f g h | p q r s t", Point(350, 50)).board
   board.move_to(Point(358, 50), 20ms)
   board.move_to(Point(359, 50), 1000ms)
   board.tick(1599ms)
@@ -91,7 +91,7 @@ test "the wait for a turn starts once the pointer is more than half the edge wid
 }
 
 test "a pointer that has been away can turn the page from where it was grabbed" {
-  var board = grabbed("a b c d | p", Point(350, 50))
+  var board = holding(launcher, "a b c d | p", Point(350, 50)).board
   board.move_to(Point(341, 50), 20ms)
   board.move_to(Point(350, 50), 100ms)
   board.tick(699ms)

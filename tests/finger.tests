@@ -1,23 +1,26 @@
-// Drives a board as a finger would, in the layout of core/notation.tests.
-import springboard { Board, Drop, Layout, Point }
+// Drives a board as a finger would. A test that gives each event an exact time takes the finger's
+// `board`, and calls that directly.
+import springboard { Board, Drop, Layout, Point, Timing }
 import ../core/notation { arranged, on_page }
-import ../core/sample_layouts { folder_center, launcher, phone, strip }
 
 pub data Finger { board: Board, point: Point = Point(0, 0), now: Duration = 0s }
 
-pub fn Finger.new(text: Str) -> Finger { Finger { board: Board(phone, arranged(text)) } }
+pub fn Finger.new(layout: Layout, text: Str, timing: Timing = Timing {}) -> Finger {
+  Finger { board: Board(layout, arranged(text), timing) }
+}
 
-pub fn holding(text: Str, point: Point) -> Finger {
-  var finger = Finger(text)
+// Picks up the item at a point, at time 0.
+pub fn holding(layout: Layout, text: Str, point: Point, timing: Timing = Timing {}) -> Finger {
+  var finger = Finger(layout, text, timing)
   finger.grab(point)
   finger
 }
 
-// Opens the folder in the first slot, and picks up its first icon.
-pub fn holding_from_folder(text: Str) -> Finger {
-  var finger = Finger(text)
-  expect finger.board.open_folder(on_page(0, 0).slot)
-  finger.grab(folder_center(0))
+// Opens the folder at an index on the first page, and picks up its first icon, at time 0.
+pub fn holding_from_folder(layout: Layout, text: Str, index: Size = 0) -> Finger {
+  var finger = Finger(layout, text)
+  expect finger.board.open_folder(on_page(0, index).slot)
+  finger.grab(layout.folder.slot_center(0))
   finger
 }
 
@@ -48,12 +51,3 @@ pub fn Finger.wait(edit self, duration: Duration) {
 }
 
 pub fn Finger.drop(edit self) -> Drop { @board.drop(@point, @now) else panic("nothing is held") }
-
-// The grab is at time 0.
-pub fn grabbed(text: Str, point: Point, layout: Layout = launcher) -> Board {
-  var board = Board(layout, arranged(text))
-  expect board.grab(point, 0s)
-  board
-}
-
-pub fn board_of(text: Str) -> Board { Board(strip, arranged(text)) }

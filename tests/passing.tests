@@ -5,12 +5,12 @@ import ../core/notation { arranged, on_page }
 import ../core/sample_layouts { launcher, strip }
 import ./chance { any_layout, any_request, any_timing, crowded, next_delay, next_point, to_grab }
 import ./checks { check_change, has_gap_at }
-import ./finger { Finger, grabbed }
+import ./finger { Finger, holding }
 import ./model { icons_in }
 import ./model_pointer { middle, rects, slot_of, spot_at }
 
 test "backing away from a preview returns the icon" {
-  var board = grabbed("a b c", Point(45, 50))
+  var board = holding(launcher, "a b c", Point(45, 50)).board
   board.move_to(Point(135, 50), 100ms)
   board.tick(700ms)
   board.move_to(Point(45, 50), 800ms)
@@ -20,7 +20,7 @@ test "backing away from a preview returns the icon" {
 }
 
 test "coming in from the side groups with the icon that was aimed for" {
-  var board = grabbed("a b c d | e", Point(315, 50))
+  var board = holding(launcher, "a b c d | e", Point(315, 50)).board
   board.move_to(Point(355, 50), 100ms)
   board.tick(700ms)
   board.move_to(Point(5, 50), 800ms)
@@ -39,7 +39,7 @@ test "coming in from the side groups with the icon that was aimed for" {
 
 test "a push takes a move that ends strictly beyond the center, on the side away from the gap" {
   (gap, last_inside, first_beyond) = each((0, 162, 163), (2, 108, 107))
-  var board = grabbed("a b c", launcher.page.slot_center(gap))
+  var board = holding(launcher, "a b c", launcher.page.slot_center(gap)).board
   board.move_to(Point(135, 50), 100ms)
   board.move_to(Point(last_inside, 95), 150ms)
   expect has_gap_at(board, gap)
@@ -49,14 +49,14 @@ test "a push takes a move that ends strictly beyond the center, on the side away
 
 test "a center that fills its slot ends where the slot does" {
   (from, x, gap) = each((45, 179, 0), (45, 180, 1), (225, 90, 2), (225, 89, 1))
-  var board = grabbed("a b c", Point(from, 50), Layout { ..launcher, center_percent: 100 })
+  var board = holding(Layout { ..launcher, center_percent: 100 }, "a b c", Point(from, 50)).board
   board.move_to(Point(135, 50), 100ms)
   board.move_to(Point(x, 150), 150ms)
   expect has_gap_at(board, gap)
 }
 
 test "a pause off center pushes from the gap's side too" {
-  var board = grabbed("a b c", Point(45, 50))
+  var board = holding(launcher, "a b c", Point(45, 50)).board
   board.move_to(Point(135, 50), 100ms)
   board.move_to(Point(100, 50), 150ms)
   board.tick(349ms)
@@ -66,7 +66,7 @@ test "a pause off center pushes from the gap's side too" {
 }
 
 test "backing away from a folder that has just filled doesn't push the icon before it" {
-  var board = grabbed("a b x+y", Point(45, 50), strip)
+  var board = holding(strip, "a b x+y", Point(45, 50)).board
   board.move_to(Point(225, 50), 100ms)
   board.add(["z"], :folder(on_page(0, 2).slot))
   board.move_to(Point(135, 50), 150ms)

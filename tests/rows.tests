@@ -5,12 +5,12 @@ import ../core/notation { arranged, on_page }
 import ../core/sample_layouts { launcher }
 import ./chance { any_layout, any_timing, crowded, next_delay, next_point, to_grab }
 import ./checks { drawn, has_gap_at }
-import ./finger { Finger, grabbed }
+import ./finger { Finger, holding }
 import ./model_pointer { middle, rect_at }
 
 test "an icon in another row waits for a drag that crosses its neighbor, or an empty slot" {
   (before, after) = each(("a b c d e f g h", "a b c e+d f g h"), ("a b c d e", "a b c e+d"))
-  var board = grabbed(before, Point(315, 50))
+  var board = holding(launcher, before, Point(315, 50)).board
   board.move_to(Point(135, 150), 50ms)
   board.move_to(Point(45, 150), 100ms)
   expect has_gap_at(board, 3)
@@ -19,7 +19,7 @@ test "an icon in another row waits for a drag that crosses its neighbor, or an e
 }
 
 test "the gap follows a movement along its own row" {
-  var board = grabbed("a b c d e f g h", Point(45, 50))
+  var board = holding(launcher, "a b c d e f g h", Point(45, 50)).board
   board.move_to(Point(135, 50), 50ms)
   board.move_to(Point(225, 50), 100ms)
   expect has_gap_at(board, 1)
@@ -29,14 +29,14 @@ test "the gap follows a movement along its own row" {
 
 test "an icon in the gap's row is pushed when the pointer passes it into another row" {
   (x, gap) = each((135, 0), (225, 1))
-  var board = grabbed("a b c d e f g h", Point(45, 50))
+  var board = holding(launcher, "a b c d e f g h", Point(45, 50)).board
   board.move_to(Point(135, 50), 50ms)
   board.move_to(Point(x, 150), 100ms)
   expect has_gap_at(board, gap)
 }
 
 test "a pause in an empty slot's center brings the gap to the end of the page" {
-  var board = grabbed("a b c d e", Point(45, 50))
+  var board = holding(launcher, "a b c d e", Point(45, 50)).board
   board.move_to(Point(225, 350), 100ms)
   board.tick(299ms)
   expect has_gap_at(board, 0)
@@ -46,11 +46,11 @@ test "a pause in an empty slot's center brings the gap to the end of the page" {
 
 test "what offers no folder is pushed at once in the gap's row, and after a pause in another" {
   (held, target) = each(("x", "1+2+3+4+5+6+7+8+9"), ("x+y", "t"), ("x+y", "t+u"))
-  var board = grabbed("{held} {target}", Point(45, 50))
+  var board = holding(launcher, "{held} {target}", Point(45, 50)).board
   board.move_to(Point(135, 50), 100ms)
   expect has_gap_at(board, 1)
 
-  board = grabbed("{held} a b c {target}", Point(45, 50))
+  board = holding(launcher, "{held} a b c {target}", Point(45, 50)).board
   board.move_to(Point(45, 150), 100ms)
   board.tick(299ms)
   expect has_gap_at(board, 0)
@@ -59,8 +59,8 @@ test "what offers no folder is pushed at once in the gap's row, and after a paus
 }
 
 test "only a fast move restarts the wait for a push in a center, whatever the group_delay" {
-  var board = Board(launcher, arranged("a b c d e"), Timing { group_delay: each(50ms, 500ms) })
-  expect board.grab(Point(45, 50), 0s)
+  timing = Timing { group_delay: each(50ms, 500ms) }
+  var board = holding(launcher, "a b c d e", Point(45, 50), timing).board
   board.move_to(Point(225, 350), 100ms)
   board.move_to(Point(235, 350), 250ms)
   board.move_to(Point(236, 350), 400ms)
@@ -71,7 +71,7 @@ test "only a fast move restarts the wait for a push in a center, whatever the gr
 }
 
 test "once a pause has brought the gap to a row, movement makes way there and not in its old one" {
-  var board = grabbed("a b c d e f g h", Point(45, 50))
+  var board = holding(launcher, "a b c d e f g h", Point(45, 50)).board
   board.move_to(Point(45, 105), 100ms)
   board.move_to(Point(175, 150), 300ms)
   expect has_gap_at(board, 5)
@@ -80,15 +80,12 @@ test "once a pause has brought the gap to a row, movement makes way there and no
 }
 
 test "a drop on another row inserts there with no pause" {
-  var board = grabbed("a b c d e f g h", Point(45, 50))
+  var board = holding(launcher, "a b c d e f g h", Point(45, 50)).board
   expect board.drop(Point(135, each(105, 150)), 10ms)?.arrangement == arranged("b c d e f a g h")
 }
 
 test "a straight drag from any icon to any other groups those two" {
-  var finger = Finger {
-    board: Board(launcher, arranged("a b c d e f g h i j k l m n o p q r s t u v w x / y z")),
-  }
-
+  var finger = Finger(launcher, "a b c d e f g h i j k l m n o p q r s t u v w x / y z")
   tiles = finger.board.scene().tiles + finger.board.scene().dock
   (held, target) = (tiles[each(0..26)], tiles[each(0..26)])
   if held == target { return }

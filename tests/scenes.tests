@@ -1,4 +1,4 @@
-import springboard { Folder, FolderPreview, Held, Point, Tile }
+import springboard { Board, Folder, FolderPreview, Held, Point, Tile }
 import ../core/notation { arranged, in_dock, on_page }
 import ../core/sample_layouts {
   center, dock_center, folder_center, nowhere, phone, right_edge, rim, tile_at,
@@ -11,7 +11,7 @@ fn filled_slots(finger: Finger) -> List<Int> {
 }
 
 test "tiles run along each row, and the dock stays as pages change" {
-  var board = Finger("a | b c d e / f").board
+  var board = Board(phone, arranged("a | b c d e / f"))
   expect board.show_page(1)
   scene = board.scene()
   expect scene.page == 1 and scene.page_count == 2 and scene.held is none
@@ -26,7 +26,7 @@ test "tiles run along each row, and the dock stays as pages change" {
 }
 
 test "the held icon follows the pointer without jumping, and leaves a gap" {
-  var finger = holding("x a", Point(20, 90))
+  var finger = holding(phone, "x a", Point(20, 90))
   finger.jump(Point(25, 250))
   expect finger.board.scene().held
     == Held { item: :icon("x"), rect: tile_at(phone, 5, 160), gap: tile_at(phone, 0, 0) }
@@ -34,7 +34,7 @@ test "the held icon follows the pointer without jumping, and leaves a gap" {
 }
 
 test "a movement pushes each icon aside once it has passed that icon's center" {
-  var finger = holding("x a b", center(0))
+  var finger = holding(phone, "x a b", center(0))
   finger.slide(center(1))
   expect filled_slots(finger) == [1, 2]
   finger.slide(each(Point(190, 50), center(2)), each(10ms, 200ms))
@@ -42,7 +42,7 @@ test "a movement pushes each icon aside once it has passed that icon's center" {
 }
 
 test "a pause on a rim pushes the icon aside after the delay" {
-  var finger = holding("x a b", center(0))
+  var finger = holding(phone, "x a b", center(0))
   finger.slide(Point(110, 50))
   finger.wait(199ms)
   expect filled_slots(finger) == [1, 2]
@@ -51,7 +51,7 @@ test "a pause on a rim pushes the icon aside after the delay" {
 }
 
 test "a folder preview appears over the icon without moving anything, and goes when the drag does" {
-  var finger = holding("x a b", center(0))
+  var finger = holding(phone, "x a b", center(0))
   finger.slide(center(1))
   finger.wait(500ms)
   expect finger.board.scene().folder_preview
@@ -62,7 +62,7 @@ test "a folder preview appears over the icon without moving anything, and goes w
 }
 
 test "spilled icons are drawn on later pages until the drag moves on" {
-  var finger = holding("a b c d e f | g h i j k l / x", dock_center(0))
+  var finger = holding(phone, "a b c d e f | g h i j k l / x", dock_center(0))
   finger.jump(rim(0))
   finger.wait(1s)
   expect drawn(finger.board) == arranged("a b c d e | f g h i j k | l")
@@ -72,7 +72,7 @@ test "spilled icons are drawn on later pages until the drag moves on" {
 }
 
 test "the spare page is counted while it's showing, and has no gap until the pointer pauses on it" {
-  var finger = holding("x a", center(0))
+  var finger = holding(phone, "x a", center(0))
   finger.jump(right_edge)
   finger.wait(600ms)
   expect finger.board.scene().page_count == 2 and finger.board.scene().held?.gap is none
@@ -83,7 +83,7 @@ test "the spare page is counted while it's showing, and has no gap until the poi
 }
 
 test "a folder is drawn dissolved as soon as its other icon is out" {
-  var finger = holding_from_folder("Work:x+a b")
+  var finger = holding_from_folder(phone, "Work:x+a b")
   finger.slide(folder_center(1))
   scene = finger.board.scene()
   expect scene.open_folder?.name == "Work" and scene.held?.gap == tile_at(phone, 150, 0)

@@ -1,9 +1,9 @@
 // Drags on a layout and a timing that share no number with the phone or the defaults. Each test
 // tries both sides of a boundary, so it fails if a setting is ignored or mistaken for another.
-import springboard { Board, Grid, Held, Layout, Point, Rect, Timing }
+import springboard { Grid, Held, Layout, Point, Rect, Timing }
 import ../core/notation { arranged, in_dock, on_page }
 import ./checks { drawn }
-import ./finger { Finger }
+import ./finger { Finger, holding }
 
 // The page runs from (200, 70) to (680, 230). Its slots are wide, and the dock's are tall.
 const tablet = Layout {
@@ -19,14 +19,9 @@ const timing = Timing { pause_speed: 120, group_delay: 730ms, push_delay: 340ms,
 const first_center = Point(280, 110)
 const second_center = Point(440, 110)
 
-fn on_tablet(text: Str, chosen: Timing = timing) -> Finger {
-  Finger { board: Board(tablet, arranged(text), chosen) }
-}
-
 // Picks up the first item on the page, and takes it to a point in one event.
 fn carried_to(point: Point, text: Str, chosen: Timing = timing) -> Finger {
-  var finger = on_tablet(text, chosen)
-  finger.grab(first_center)
+  var finger = holding(tablet, text, first_center, chosen)
   finger.jump(point)
   finger
 }
@@ -45,7 +40,7 @@ test "a center is the caller's share of its own slot's width, and of its height"
 test "the edges follow the page's sides, from its top to its bottom" {
   (x, turned_to) = each((-900, 0), (224, 0), (225, 1), (654, 1), (655, 2), (900, 2))
   (y, is_beside_page) = each((69, false), (70, true), (229, true), (230, false))
-  var finger = on_tablet("a | x b | c")
+  var finger = Finger(tablet, "a | x b | c", timing)
   expect finger.board.show_page(1)
   finger.grab(first_center)
   finger.jump(Point(x, y))
@@ -56,7 +51,7 @@ test "the edges follow the page's sides, from its top to its bottom" {
 test "a tremor reaches half of the caller's edge_width, in a straight line and unrounded" {
   // Half is 12.5, and these are 12, 13, 12.4, 12.6 and 12.7 from the grab.
   (x, y, page) = each((0, 12, 0), (0, 13, 1), (12, 3, 0), (12, 4, 1), (-9, -9, 1))
-  var finger = on_tablet("a b x | c")
+  var finger = Finger(tablet, "a b x | c", timing)
   finger.grab(Point(670, 110))
   finger.jump(Point(670 + x, 110 + y))
   finger.wait(910ms)
@@ -106,7 +101,7 @@ test "a page turns after the caller's turn_delay" {
 
 test "an icon that's picked up in an open folder stays under the pointer, in it and out of it" {
   (text, folder) = each(("b a+x", on_page(0, 1)), ("b / a+x", in_dock(0)))
-  var finger = on_tablet(text)
+  var finger = Finger(tablet, text, timing)
   expect finger.board.open_folder(folder.slot)
   finger.grab(Point(365, 150))
   slot = Rect { left: 360, top: 90, width: 50, height: 70 }
@@ -120,8 +115,7 @@ test "an icon that's picked up in an open folder stays under the pointer, in it 
 }
 
 test "an icon that's picked up in the dock keeps the dock's size over the page" {
-  var finger = on_tablet("a / b x")
-  finger.grab(Point(30, 500))
+  var finger = holding(tablet, "a / b x", Point(30, 500), timing)
   finger.jump(second_center)
   finger.wait(timing.push_delay)
   expect finger.board.scene().held == Held {

@@ -5,11 +5,11 @@ import ../core/notation { arranged, on_page }
 import ../core/sample_layouts { launcher }
 import ./chance { any_layout, any_request, any_timing, crowded, next_delay, to_grab, trembled }
 import ./checks { check_change, has_gap_at, screen_of }
-import ./finger { grabbed }
+import ./finger { holding }
 
 // The pointer hasn't moved, and c has slid under it.
 fn over_a_neighbor() -> Board {
-  var board = grabbed("a b c d", Point(135, 50))
+  var board = holding(launcher, "a b c d", Point(135, 50)).board
   board.remove(["a"])
   board
 }
@@ -33,7 +33,7 @@ test "a drop that's the first to go beyond a tremor inserts" {
 }
 
 test "a tremor into the next row moves only the held icon" {
-  var board = grabbed("a b c d e f g h", Point(45, 99))
+  var board = holding(launcher, "a b c d e f g h", Point(45, 99)).board
   board.move_to(Point(45, 107), 50ms)
   board.tick(700ms)
   expect has_gap_at(board, 0)
@@ -43,7 +43,7 @@ test "a tremor into the next row moves only the held icon" {
 }
 
 test "the first move beyond a tremor starts the wait for a push, however slow it is" {
-  var board = grabbed("a b c d e f g h", Point(45, 99))
+  var board = holding(launcher, "a b c d e f g h", Point(45, 99)).board
   board.move_to(Point(52, 100), 50ms)
   board.move_to(Point(53, 100), 1000ms)
   board.tick(1199ms)
@@ -53,14 +53,14 @@ test "the first move beyond a tremor starts the wait for a push, however slow it
 }
 
 test "the first move beyond a tremor can push the slot that the tremor reached" {
-  var board = grabbed("a b c", Point(89, 50))
+  var board = holding(launcher, "a b c", Point(89, 50)).board
   board.move_to(Point(90, 50), 50ms)
   board.move_to(Point(225, 50), 100ms)
   expect has_gap_at(board, 1)
 }
 
 test "a pointer that has been away is read as usual near the grab" {
-  var board = grabbed("a b c d e f g h", Point(45, 99))
+  var board = holding(launcher, "a b c d e f g h", Point(45, 99)).board
   board.move_to(Point(45, 108), 50ms)
   board.move_to(Point(45, 100), 100ms)
   expect board.drop(Point(45, 100), 150ms)?.arrangement == arranged("b c d e a f g h")

@@ -1,8 +1,9 @@
 // Taking back the last drop.
 import springboard { Board, Outcome, Point }
 import ../core/notation { arranged, on_page }
+import ../core/sample_layouts { launcher, strip }
 import ./checks { check_change }
-import ./finger { board_of, grabbed }
+import ./finger { holding }
 import ./model_changes { Request }
 
 // Grabs at time 0, and drops at 100 ms.
@@ -13,21 +14,21 @@ fn drag(edit board: Board, from: Point, to: Point) -> Outcome? {
 
 // A board whose first item has been dropped in the third slot.
 fn after_a_drop(text: Str) -> Board {
-  var board = board_of(text)
+  var board = Board(strip, arranged(text))
   expect drag(edit board, Point(45, 50), Point(225, 50)) == :inserted
   board
 }
 
 // A board whose first icon has been grouped with the second item.
 fn after_grouping(text: Str) -> Board {
-  var board = grabbed(text, Point(45, 50))
+  var board = holding(launcher, text, Point(45, 50)).board
   board.move_to(Point(135, 50), 100ms)
   expect board.drop(Point(135, 50), 650ms)?.outcome is some(:made_folder | :joined_folder)
   board
 }
 
 test "an undo takes back a new folder, once" {
-  var board = board_of("a b c d | e")
+  var board = Board(strip, arranged("a b c d | e"))
   expect not board.can_undo() and not board.undo()
   expect board.grab(Point(45, 50), 0s)
   board.move_to(Point(135, 50), 100ms)
@@ -39,7 +40,7 @@ test "an undo takes back a new folder, once" {
 }
 
 test "an undo brings back spilled icons, and the page that was showing" {
-  var board = board_of("a b c d | e f g h / z")
+  var board = Board(strip, arranged("a b c d | e f g h / z"))
   expect drag(edit board, Point(45, 690), Point(100, 50)) == :inserted
   expect board.arrangement == arranged("a z b c | d e f g | h")
   expect board.show_page(2)
@@ -48,7 +49,7 @@ test "an undo brings back spilled icons, and the page that was showing" {
 }
 
 test "an undo brings back a dissolved folder, named and open" {
-  var board = board_of("a Work:x+y b")
+  var board = Board(strip, arranged("a Work:x+y b"))
   expect board.open_folder(on_page(0, 1).slot)
   expect drag(edit board, Point(90, 200), Point(315, 50)) == :inserted
   expect board.arrangement == arranged("a y b x") and board.scene().open_folder is none
@@ -57,7 +58,7 @@ test "an undo brings back a dissolved folder, named and open" {
 }
 
 test "an undo brings back an emptied page" {
-  var board = board_of("a | b | c")
+  var board = Board(strip, arranged("a | b | c"))
   expect board.show_page(1) and board.grab(Point(45, 50), 0s)
   board.move_to(Point(5, 50), 100ms)
   expect board.drop(Point(5, 50), 700ms)?.arrangement == arranged("a b | c") and board.page() == 0
@@ -85,7 +86,7 @@ test "an undo does nothing during a drag, and looks past one that's canceled or 
 }
 
 test "an undo opens the folder that was open, in place of another" {
-  var board = board_of("a Work:x+y+w Play:p+q")
+  var board = Board(strip, arranged("a Work:x+y+w Play:p+q"))
   expect board.open_folder(on_page(0, 1).slot)
   expect drag(edit board, Point(90, 200), Point(270, 200)) == :inserted
   expect board.arrangement == arranged("a Work:y+w+x Play:p+q")
@@ -120,7 +121,7 @@ test "a change that's refused or alters nothing leaves the drop undoable" {
 }
 
 test "an undo keeps the changes that were made during its drag" {
-  var board = board_of("a | b Work:x+y c")
+  var board = Board(strip, arranged("a | b Work:x+y c"))
   expect board.show_page(1) and board.grab(Point(45, 50), 0s)
   board.remove(["a"])
   board.add(["p"])
@@ -163,7 +164,7 @@ test "undoing a later drop keeps a name that was given during its drag" {
 }
 
 test "naming the new folder leaves its drop undoable, though that drop renumbered its page" {
-  var board = grabbed("a | b c", Point(45, 50))
+  var board = holding(launcher, "a | b c", Point(45, 50)).board
   board.move_to(Point(355, 50), 100ms)
   board.tick(700ms)
   board.move_to(Point(135, 50), 800ms)
