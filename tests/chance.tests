@@ -1,12 +1,20 @@
-// Random layouts, timings, arrangements and movements, which lean toward where a rule changes.
+// Random boards, timings, movements and changes, which lean toward where a rule changes.
 import random { Rng }
-import springboard { Area, Arrangement, Folder, Grid, Item, Layout, Point, Scene, Slot, Timing }
+import springboard {
+  Area, Arrangement, Board, Folder, Grid, Item, Layout, Point, Scene, Slot, Timing,
+}
 import ./model { all_icons, all_items, icons_in, items_in, place_of }
 import ./model_changes { Request }
 import ./model_pointer { area_rects, middle, rects }
 
+// A crowded board, on any layout unless one is given.
+pub fn any_board(edit rng: Rng, timing: Timing = Timing {}, layout: Layout? = none) -> Board {
+  chosen = layout else any_layout(edit rng)
+  Board(chosen, crowded(edit rng, chosen), timing)
+}
+
 // The dock is missing, beside the page, over it or below it. A folder opens anywhere near the page.
-pub fn any_layout(edit rng: Rng) -> Layout {
+fn any_layout(edit rng: Rng) -> Layout {
   page = any_grid(edit rng, Point(rng.between(-300, 300), rng.between(-300, 300)), 4, 3)
   dock: Grid? = match rng.below(6) {
     0 => none
@@ -46,7 +54,7 @@ pub fn any_timing(edit rng: Rng) -> Timing {
 }
 
 // About half of the pages are full.
-pub fn crowded(edit rng: Rng, layout: Layout) -> Arrangement {
+fn crowded(edit rng: Rng, layout: Layout) -> Arrangement {
   (page_size, folder_size) = (rects(layout.page).size, rects(layout.folder).size)
   var pages = List<List<Item>>()
   for page in 0..=rng.below(4) {

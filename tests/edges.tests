@@ -1,9 +1,9 @@
 // Where a drop at an edge lands, and when the wait for a page turn starts.
 import random
-import springboard { Board, Point }
+import springboard { Point }
 import ../core/notation { arranged, on_page }
 import ../core/sample_layouts { dock_center, launcher, phone, rim }
-import ./chance { any_layout, any_timing, crowded, next_delay, next_point, to_grab }
+import ./chance { any_board, any_timing, next_delay, next_point, to_grab }
 import ./finger { holding }
 import ./model { items_in, without }
 import ./model_pointer { Spot, nearest_slot, spot_at }
@@ -43,10 +43,9 @@ test "a turn counts for as long as the pointer stays at that edge, and no longer
 
 test "any drop at an edge that hasn't changed the page takes the nearest slot" (seed: u32) {
   var rng = random.new(seed)
-  layout = any_layout(edit rng)
   timing = any_timing(edit rng)
-  var board = Board(layout, crowded(edit rng, layout), timing)
-  var point = to_grab(edit rng, board.scene(), layout), now = 0s
+  var board = any_board(edit rng, timing)
+  var point = to_grab(edit rng, board.scene(), board.layout), now = 0s
   if not board.grab(point, now) { return }
   others = without(board.arrangement, board.scene().held?.item else panic("nothing is held"))
   (start, origin) = (point, board.place_at(point))
@@ -54,18 +53,18 @@ test "any drop at an edge that hasn't changed the page takes the nearest slot" (
   for _ in 0..40 {
     from = point
     now += next_delay(edit rng, timing)
-    point = next_point(edit rng, from, layout, timing)
+    point = next_point(edit rng, from, board.layout, timing)
     board.move_to(point, now)
     (x, y) = (point.x - start.x, point.y - start.y)
-    if 4 * (x * x + y * y) > layout.edge_width.pow(2) { has_set_off = true }
-    reached = spot_at(layout, board.page(), false, point)
+    if 4 * (x * x + y * y) > board.layout.edge_width.pow(2) { has_set_off = true }
+    reached = spot_at(board.layout, board.page(), false, point)
     if point != from and reached != spot {
       spot = reached
       page_on_arrival = board.page()
     }
 
     if spot is not :edge(_) or board.page() != page_on_arrival { continue }
-    nearest = nearest_slot(layout, board.page(), point)
+    nearest = nearest_slot(board.layout, board.page(), point)
     var twin = copy board
     dropped = twin.drop(point, now)
     place = on_page(twin.page(), min(nearest.index, items_in(others, nearest.area).size))
@@ -102,14 +101,13 @@ test "a pointer that has been away can turn the page from where it was grabbed" 
 
 test "no page turns while the pointer stays near the grab, wherever that is" (seed: u32) {
   var rng = random.new(seed)
-  layout = any_layout(edit rng)
   timing = any_timing(edit rng)
-  var board = Board(layout, crowded(edit rng, layout), timing), now = 0s
+  var board = any_board(edit rng, timing), now = 0s
   _ = board.show_page(rng.below(4))
   _ = board.open_folder(on_page(board.page(), rng.below(6)).slot)
-  (page, start) = (board.page(), to_grab(edit rng, board.scene(), layout))
+  (page, start) = (board.page(), to_grab(edit rng, board.scene(), board.layout))
   if not board.grab(start, now) { return }
-  reach = layout.edge_width / 2
+  reach = board.layout.edge_width / 2
   for _ in 0..40 {
     (x, y) = (rng.between(-reach, reach), rng.between(-reach, reach))
     now += next_delay(edit rng, timing)

@@ -3,7 +3,7 @@ import random
 import springboard { Area, Board, Item, Layout, Point, Tile }
 import ../core/notation { arranged, on_page }
 import ../core/sample_layouts { launcher, strip }
-import ./chance { any_layout, any_request, any_timing, crowded, next_delay, next_point, to_grab }
+import ./chance { any_board, any_request, any_timing, next_delay, next_point, to_grab }
 import ./checks { check_change, has_gap_at }
 import ./finger { Finger, holding }
 import ./model { icons_in }
@@ -76,20 +76,19 @@ test "backing away from a folder that has just filled doesn't push the icon befo
 
 test "any item that a move pushes offered no folder, or had its center passed" (seed: u32) {
   var rng = random.new(seed)
-  layout = any_layout(edit rng)
   timing = any_timing(edit rng)
-  var board = Board(layout, crowded(edit rng, layout), timing), point = Point(0, 0), now = 0s
+  var board = any_board(edit rng, timing), point = Point(0, 0), now = 0s
   _ = board.open_folder(on_page(0, rng.below(6)).slot)
   for _ in 0..200 {
     if not board.is_dragging() {
-      point = to_grab(edit rng, board.scene(), layout)
+      point = to_grab(edit rng, board.scene(), board.layout)
       if not board.grab(point, now) { continue }
     }
 
     // The tick does all that a pause would, so the rest is the move's doing.
     now += next_delay(edit rng, timing)
     board.tick(now)
-    from = replace(edit point, next_point(edit rng, point, layout, timing))
+    from = replace(edit point, next_point(edit rng, point, board.layout, timing))
     check_move(edit board, from, point, now)
     if rng.chance(0.2) {
       _ = check_change(edit board, any_request(edit rng, board.arrangement, board.scene()))

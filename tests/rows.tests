@@ -3,7 +3,7 @@ import random
 import springboard { Board, Place, Point, Tile, Timing }
 import ../core/notation { arranged, on_page }
 import ../core/sample_layouts { launcher }
-import ./chance { any_layout, any_timing, crowded, next_delay, next_point, to_grab }
+import ./chance { any_board, any_timing, next_delay, next_point, to_grab }
 import ./checks { drawn, has_gap_at }
 import ./finger { Finger, holding }
 import ./model_pointer { middle, rect_at }
@@ -99,17 +99,16 @@ test "a straight drag from any icon to any other groups those two" {
 
 test "a drag that never pauses moves nothing outside the row that it began in" (seed: u32) {
   var rng = random.new(seed)
-  layout = any_layout(edit rng)
   timing = any_timing(edit rng)
-  var board = Board(layout, crowded(edit rng, layout), Timing { ..timing, push_delay: 1h })
+  var board = any_board(edit rng, Timing { ..timing, push_delay: 1h })
   _ = board.open_folder(on_page(0, rng.below(6)).slot)
-  var point = to_grab(edit rng, board.scene(), layout), now = 0s
+  var point = to_grab(edit rng, board.scene(), board.layout), now = 0s
   origin = board.place_at(point) else return
   expect board.grab(point, now)
   others = tiles_outside_row(board, origin)
   for _ in 0..40 {
     now += next_delay(edit rng, timing)
-    point = next_point(edit rng, point, layout, timing)
+    point = next_point(edit rng, point, board.layout, timing)
     board.move_to(point, now)
     expect tiles_outside_row(board, origin) == others
   }

@@ -3,7 +3,7 @@ import random
 import springboard { Board, Point, Tile }
 import ../core/notation { arranged, on_page }
 import ../core/sample_layouts { launcher }
-import ./chance { any_layout, any_request, any_timing, crowded, next_delay, to_grab, trembled }
+import ./chance { any_board, any_request, any_timing, next_delay, to_grab, trembled }
 import ./checks { check_change, has_gap_at, screen_of }
 import ./finger { holding }
 
@@ -78,22 +78,21 @@ test "a tremor neither closes nor reorders an open folder" {
 
 test "letting go after any tremor is like a cancel, whatever has changed" (seed: u32) {
   var rng = random.new(seed)
-  layout = any_layout(edit rng)
   timing = any_timing(edit rng)
-  var board = Board(layout, crowded(edit rng, layout), timing), start = Point(0, 0), now = 0s
+  var board = any_board(edit rng, timing), start = Point(0, 0), now = 0s
   for _ in 0..100 {
     if not board.is_dragging() {
       _ = board.show_page(rng.below(4))
       _ = board.open_folder(on_page(board.page(), rng.below(6)).slot)
-      start = to_grab(edit rng, board.scene(), layout)
+      start = to_grab(edit rng, board.scene(), board.layout)
       if not board.grab(start, now) { continue }
     }
 
     now += next_delay(edit rng, timing)
-    board.move_to(trembled(edit rng, start, layout), now)
+    board.move_to(trembled(edit rng, start, board.layout), now)
     check_like_a_cancel(
       board,
-      trembled(edit rng, start, layout),
+      trembled(edit rng, start, board.layout),
       now + next_delay(edit rng, timing),
     )
     if rng.chance(0.3) {

@@ -4,7 +4,7 @@ import random { Rng }
 import springboard { Arrangement, Board, Drop, Item, Layout, Outcome, Point, Slot, Timing }
 import ../core/notation { in_dock, on_page }
 import ../core/sample_layouts { phone }
-import ./chance { any_layout, any_request, any_timing, crowded, next_delay, next_point, to_grab }
+import ./chance { any_board, any_request, any_timing, next_delay, next_point, to_grab }
 import ./checks { check_change, drawn, screen_of }
 import ./model { all_icons, all_items, icons_in, items_in, without }
 import ./model_changes { Request }
@@ -32,9 +32,9 @@ test "the random drags reach every outcome often" {
 
 fn play(seed: Int, change_rate: F64 = 0.0, undo_rate: F64 = 0.0) -> List<Outcome> {
   var rng = random.new(seed), outcomes = List<Outcome>()
-  layout = if rng.chance(0.2) { phone } else { any_layout(edit rng) }
+  layout: Layout? = if rng.chance(0.2) { phone } else { none }
   timing = if rng.chance(0.2) { Timing {} } else { any_timing(edit rng) }
-  var board = Board(layout, crowded(edit rng, layout), timing)
+  var board = any_board(edit rng, timing, layout)
   var undoable: Undoable? = none
   for _ in 0..12 {
     _ = board.show_page(rng.below(4))
