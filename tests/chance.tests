@@ -126,9 +126,13 @@ pub fn next_point(edit rng: Rng, from: Point, layout: Layout, timing: Timing) ->
 pub fn trembled(edit rng: Rng, from: Point, layout: Layout) -> Point {
   reach = layout.edge_width / 2
   loop {
-    (x, y) = (rng.between(-reach, reach), rng.between(-reach, reach))
-    if 4 * (x * x + y * y) <= layout.edge_width.pow(2) { return Point(from.x + x, from.y + y) }
+    point = Point(from.x + rng.between(-reach, reach), from.y + rng.between(-reach, reach))
+    if is_within_a_tremor(point, from, layout) { return point }
   }
+}
+
+pub fn is_within_a_tremor(point: Point, from: Point, layout: Layout) -> Bool {
+  4 * ((point.x - from.x).pow(2) + (point.y - from.y).pow(2)) <= layout.edge_width.pow(2)
 }
 
 // The time until the next event. Some of these just reach a delay or the 100 ms over which speed is

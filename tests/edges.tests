@@ -1,9 +1,9 @@
-// Where a drop at an edge lands, and when the wait for a page turn starts.
+// Where a drop at an edge lands.
 import random
 import springboard { Point }
 import ../core/notation { arranged, on_page }
 import ../core/sample_layouts { dock_center, launcher, phone, rim }
-import ./chance { any_board, any_timing, next_delay, next_point, to_grab }
+import ./chance { any_board, any_timing, is_within_a_tremor, next_delay, next_point, to_grab }
 import ./finger { holding }
 import ./model { items_in, without }
 import ./model_pointer { Spot, nearest_slot, spot_at }
@@ -55,8 +55,7 @@ test "any drop at an edge that hasn't changed the page takes the nearest slot" (
     now += next_delay(edit rng, timing)
     point = next_point(edit rng, from, board.layout, timing)
     board.move_to(point, now)
-    (x, y) = (point.x - start.x, point.y - start.y)
-    if 4 * (x * x + y * y) > board.layout.edge_width.pow(2) { has_set_off = true }
+    if not is_within_a_tremor(point, start, board.layout) { has_set_off = true }
     reached = spot_at(board.layout, board.page(), false, point)
     if point != from and reached != spot {
       spot = reached
@@ -69,50 +68,5 @@ test "any drop at an edge that hasn't changed the page takes the nearest slot" (
     dropped = twin.drop(point, now)
     place = on_page(twin.page(), min(nearest.index, items_in(others, nearest.area).size))
     expect dropped?.place == if has_set_off { some(place) } else { origin }
-  }
-}
-
-test "an icon that's picked up inside an edge stays where it is, though the finger trembles" {
-  var board = holding(launcher, "a b c d e f g h | p q r s t", Point(350, 50)).board
-  board.move_to(Point(351, 50), 20ms)
-  expect board.drop(Point(351, 50), 700ms)?.outcome == :returned
-  expect board.arrangement == arranged("a b c d e f g h | p q r s t") and board.page() == 0
-}
-
-test "the wait for a turn starts once the pointer is more than half the edge width from the grab" {
-  var board = holding(launcher, "a b c d e f g h | p q r s t", Point(350, 50)).board
-  board.move_to(Point(358, 50), 20ms)
-  board.move_to(Point(359, 50), 1000ms)
-  board.tick(1599ms)
-  expect board.page() == 0
-  board.tick(1600ms)
-  expect board.page() == 1
-}
-
-test "a pointer that has been away can turn the page from where it was grabbed" {
-  var board = holding(launcher, "a b c d | p", Point(350, 50)).board
-  board.move_to(Point(341, 50), 20ms)
-  board.move_to(Point(350, 50), 100ms)
-  board.tick(699ms)
-  expect board.page() == 0
-  board.tick(700ms)
-  expect board.page() == 1
-}
-
-test "no page turns while the pointer stays near the grab, wherever that is" (seed: u32) {
-  var rng = random.new(seed)
-  timing = any_timing(edit rng)
-  var board = any_board(edit rng, timing), now = 0s
-  _ = board.show_page(rng.below(4))
-  _ = board.open_folder(on_page(board.page(), rng.below(6)).slot)
-  (page, start) = (board.page(), to_grab(edit rng, board.scene(), board.layout))
-  if not board.grab(start, now) { return }
-  reach = board.layout.edge_width / 2
-  for _ in 0..40 {
-    (x, y) = (rng.between(-reach, reach), rng.between(-reach, reach))
-    now += next_delay(edit rng, timing)
-    if x * x + y * y <= reach * reach { board.move_to(Point(start.x + x, start.y + y), now) }
-    board.tick(now)
-    expect board.page() == page
   }
 }

@@ -76,6 +76,49 @@ test "a tremor neither closes nor reorders an open folder" {
   expect board.scene().open_folder?.name == "Work"
 }
 
+test "an icon that's picked up inside an edge stays where it is, though the finger trembles" {
+  var board = holding(launcher, "a b c d e f g h | p q r s t", Point(350, 50)).board
+  board.move_to(Point(351, 50), 20ms)
+  expect board.drop(Point(351, 50), 700ms)?.outcome == :returned
+  expect board.arrangement == arranged("a b c d e f g h | p q r s t") and board.page() == 0
+}
+
+test "the wait for a turn starts once the pointer is more than half the edge width from the grab" {
+  var board = holding(launcher, "a b c d e f g h | p q r s t", Point(350, 50)).board
+  board.move_to(Point(358, 50), 20ms)
+  board.move_to(Point(359, 50), 1000ms)
+  board.tick(1599ms)
+  expect board.page() == 0
+  board.tick(1600ms)
+  expect board.page() == 1
+}
+
+test "a pointer that has been away can turn the page from where it was grabbed" {
+  var board = holding(launcher, "a b c d | p", Point(350, 50)).board
+  board.move_to(Point(341, 50), 20ms)
+  board.move_to(Point(350, 50), 100ms)
+  board.tick(699ms)
+  expect board.page() == 0
+  board.tick(700ms)
+  expect board.page() == 1
+}
+
+test "no page turns while the pointer stays near the grab, wherever that is" (seed: u32) {
+  var rng = random.new(seed)
+  timing = any_timing(edit rng)
+  var board = any_board(edit rng, timing), now = 0s
+  _ = board.show_page(rng.below(4))
+  _ = board.open_folder(on_page(board.page(), rng.below(6)).slot)
+  (page, start) = (board.page(), to_grab(edit rng, board.scene(), board.layout))
+  if not board.grab(start, now) { return }
+  for _ in 0..40 {
+    now += next_delay(edit rng, timing)
+    if rng.chance(0.8) { board.move_to(trembled(edit rng, start, board.layout), now) }
+    board.tick(now)
+    expect board.page() == page
+  }
+}
+
 test "letting go after any tremor is like a cancel, whatever has changed" (seed: u32) {
   var rng = random.new(seed)
   timing = any_timing(edit rng)
