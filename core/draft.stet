@@ -70,8 +70,8 @@ pub fn Draft.move_gap_in_folder(edit self, index: Size) {
   require @origin.in_folder is not none
 
   slot = @origin.slot
-  some(:folder(folder)) = @start.get(slot) else panic("the held icon came from a folder")
-  @move_gap(Place { slot, in_folder: min(index, folder.icons.size - 1) })
+  last = @start.items(slot.area)[slot.index].icons().size - 1
+  @move_gap(Place { slot, in_folder: min(index, last) })
 }
 
 // Opens the gap at a slot, or just after the area's last item if the slot is beyond that.

@@ -129,7 +129,7 @@ pub fn Drag.move_to(edit self, point: Point, time: Duration) {
   // An open folder hides the slots and edges behind it.
   if @position_in_open_folder(point) is some(index) {
     _ = @gesture.move_to(point, :outside, @layout)
-    @draft.move_gap_in_folder(index)
+    if index != @draft.gap.in_folder { @draft.move_gap_in_folder(index) }
   } else {
     @close_folder()
     @move_over_page(point)

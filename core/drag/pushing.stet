@@ -10,10 +10,10 @@ fn Drag.move_over_page(edit self, point: Point) {
   if zone != @gesture.zone { @has_turned = false }
   exited = @gesture.move_to(point, zone, @layout)
   active = @gesture.active_zone()
-  area: Area? = match active {
+  area: Area = match active {
     :center(slot) | :rim(slot) => slot.area
     :edge(_) => :page(@view.page)
-    :outside => none
+    :outside => return @draft.enter(none)
   }
 
   @draft.enter(area)
