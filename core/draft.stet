@@ -70,6 +70,7 @@ pub fn Draft.move_gap_in_folder(edit self, index: Size) {
   require @origin.in_folder is not none
 
   slot = @origin.slot
+  if @gap == Place { slot, in_folder: index } { return }
   last = @start.items(slot.area)[slot.index].icons().size - 1
   @move_gap(Place { slot, in_folder: min(index, last) })
 }

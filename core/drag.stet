@@ -129,7 +129,7 @@ pub fn Drag.move_to(edit self, point: Point, time: Duration) {
   // An open folder hides the slots and edges behind it.
   if @position_in_open_folder(point) is some(index) {
     _ = @gesture.move_to(point, :outside, @layout)
-    if index != @draft.gap.in_folder { @draft.move_gap_in_folder(index) }
+    @draft.move_gap_in_folder(index)
   } else {
     @close_folder()
     @move_over_page(point)
@@ -200,7 +200,9 @@ spec fn Drag.has_gap_under_pointer(self) -> Bool {
 pub spec fn Drag.holds_still_since(self, before: Drag) -> Bool {
   if @gesture.zone is :center(slot) and @gesture.zone == before.gesture.zone {
     identical(@draft, before.draft)
-      or (before.draft.offer_at(slot) is none and @centered_item() is none)
+      or (before.draft.offer_at(slot) is none
+        and not before.is_centered_on_room()
+        and @centered_item() is none)
   } else {
     true
   }
@@ -210,4 +212,10 @@ pub spec fn Drag.holds_still_since(self, before: Drag) -> Bool {
 pub spec fn Drag.centered_item(self) -> Item? {
   :center(slot) = @gesture.zone else return none
   if @draft.gap == Place { slot } { none } else { @draft.shown.get(slot) }
+}
+
+// That item has room for the held icon. It then offers a folder, but saying so again in
+// `holds_still_since` keeps the Board's proofs quick.
+spec fn Drag.is_centered_on_room(self) -> Bool {
+  @centered_item() is some(target) and can_group(@draft.held, target, @draft.capacity)
 }

@@ -16,6 +16,9 @@ fn Drag.move_over_page(edit self, point: Point) {
     :outside => return @draft.enter(none)
   }
 
+  // This step keeps the proof quick.
+  prove @gesture.has_set_off and active == zone
+
   @draft.enter(area)
   if exited is some(slot) and slot.area == area { @make_way(slot) }
 
