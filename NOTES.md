@@ -15,7 +15,7 @@ README.md says what the gap, a push, a tremor and a change are.
 10. My drag alters nothing for good until I drop, and a drop that returns the item leaves the arrangement as it was. Canceling puts back all that the drag moved, and leaves just what any changes during it would have left with no drag.
 11. A change happens whole, or is refused with the reason and alters nothing.
 12. Undoing a drop straight away leaves just the arrangement, page and open folder that canceling that drag would have left. A drop that returns its item doesn't count as one to undo.
-13. An undo never takes back a change, except that the folder that the undone drop made takes its name with it. Naming that folder never alters whether I can undo, or what an undo leaves.
+13. Neither a drag nor an undo ever takes back a change, except that the folder that an undone drop made takes its name with it. Naming that folder never alters whether I can undo, or what an undo leaves.
 14. An undo works just when asking says that it would, and one that doesn't work alters nothing.
 
 ## Other rules
